@@ -1,0 +1,73 @@
+// The gang scheduling matrix, which has a column for each core and a row for each turn.
+//
+// The rows wait in a line. The first has the next turn, and then goes to the back. A job's wait is
+// therefore bounded by its row's position, which nothing but its own turn ever increases.
+import ./masks { CoreCount, Loads, Mask }
+import ./row { Gang, Row }
+
+pub type Matrix { all_cores: Mask, loads: Loads, pub readonly rows: Deque<Row> }
+
+pub fn Matrix.new(cores: CoreCount) -> Matrix {
+  Matrix { all_cores: masks.first(cores), loads: Loads.new(), rows: Deque() }
+}
+
+// Puts a job in the fullest row that has room for it, or else in a new row at the back. Taking the
+// least loaded cores spreads the holes out, so that later they're more likely to be of use.
+pub fn Matrix.place(edit self, job: Size, threads: CoreCount) {
+  require threads <= @all_cores.count_ones()
+  claim any row in @rows {
+    any gang in row.gangs { gang.job == job and gang.cores.count_ones() == threads }
+  }
+
+  claim every at, row in old @rows {
+    every gang in row.gangs { is_in_line_by(@rows, gang, at) }
+  }
+
+  at = @best_fit(threads) else @rows.size
+  if at == @rows.size { @rows.push_back(Row.new()) }
+  cores = @loads.occupy(@all_cores & ~@rows[at].used, threads)
+  @rows[at].add(Gang { job, cores })
+}
+
+// Returns the row with the fewest free cores that are enough. The earlier row wins a tie.
+fn Matrix.best_fit(self, threads: CoreCount) -> Size? {
+  var best: Size? = none, fewest_free = masks.max_cores + 1
+  for at, row in @rows {
+    free = (@all_cores & ~row.used).count_ones()
+    if threads <= free < fewest_free { (best, fewest_free) = (at, free) }
+  }
+
+  best
+}
+
+// Ends the first row's turn.
+pub fn Matrix.rotate(edit self) {
+  require @rows.size > 0
+  claim @rows.size == old @rows.size
+  claim every at in 1..@rows.size { @rows[at - 1] == (old @rows)[at] }
+  claim @rows[@rows.size - 1] == (old @rows)[0]
+
+  @rows.push_back(@rows.remove(0))
+}
+
+// Takes out a job that has finished, along with its row if that leaves it empty.
+pub fn Matrix.remove(edit self, finished: Gang) {
+  claim every at, row in old @rows {
+    every gang in row.gangs { gang == finished or is_in_line_by(@rows, gang, at) }
+  }
+
+  // The row that has just had its turn is at the back, so the search starts there.
+  for at in reverse 0..@rows.size {
+    if not @rows[at].remove(finished) { continue }
+    @loads.vacate(finished.cores)
+    if @rows[at].gangs.is_empty() { @rows.remove(at) }
+    return
+  }
+
+  panic("only a job that's in the matrix can finish")
+}
+
+// Says that the gang's row is at this position in the line, or ahead of it.
+spec fn is_in_line_by(rows: Deque<Row>, gang: Gang, position: Int) -> Bool {
+  any at, row in rows { at <= position and row.gangs.has(gang) }
+}

@@ -1,0 +1,43 @@
+// One row of the matrix: the jobs that run side by side during a turn.
+import ./masks { Mask, are_apart, is_within }
+
+// All the threads of one job, which have a core each. The job is a position in the list of jobs.
+pub data Gang { job: Size, cores: Mask }
+
+pub type Row { pub readonly gangs: List<Gang> = [], pub readonly used: Mask = 0 }
+  // No core serves two threads at once.
+  claim every i in 0..@gangs.size {
+    every j in 0..i { are_apart(@gangs[i].cores, @gangs[j].cores) }
+  }
+
+  // The mask has exactly the cores of the gangs.
+  claim every gang in @gangs { is_within(gang.cores, @used) }
+  claim every core in 0..64 {
+    if masks.has(@used, core) {
+      any gang in @gangs { masks.has(gang.cores, core) }
+    }
+  }
+
+pub fn Row.new() -> Row { Row {} }
+
+pub fn Row.add(edit self, gang: Gang) {
+  proved require are_apart(gang.cores, @used)
+  claim @gangs == old @gangs + [gang]
+  claim @used == old @used | gang.cores
+
+  @gangs.push(gang)
+  @used |= gang.cores
+}
+
+// Returns false if the gang isn't in this row.
+pub fn Row.remove(edit self, gang: Gang) -> Bool {
+  claim result == (old @gangs).has(gang)
+  claim every other in old @gangs { other == gang or @gangs.has(other) }
+  claim if result { @used == old @used & ~gang.cores } else { self == old self }
+
+  if not is_within(gang.cores, @used) { return false }
+  at = @gangs.find(gang) else return false
+  @gangs.remove(at)
+  @used &= ~gang.cores
+  true
+}
