@@ -2,7 +2,7 @@
 //
 // The rows wait in a line. The first has the next turn, and then goes to the back. A job's wait is
 // therefore bounded by its row's position, which nothing but its own turn ever increases.
-import ./masks { CoreCount, Loads, Mask }
+import ./masks { CoreCount, Loads, Mask, are_apart }
 import ./row { Gang, Row }
 
 pub type Matrix { all_cores: Mask, loads: Loads, pub readonly rows: Deque<Row> }
@@ -50,7 +50,8 @@ pub fn Matrix.rotate(edit self) {
   @rows.push_back(@rows.remove(0))
 }
 
-// Takes out a job that has finished, along with its row if that leaves it empty.
+// Takes out a job that has finished. Its row is dropped if that leaves it empty, and is otherwise
+// merged with another if it can be.
 pub fn Matrix.remove(edit self, finished: Gang) {
   claim every at, row in old @rows {
     every gang in row.gangs { gang == finished or is_in_line_by(@rows, gang, at) }
@@ -60,11 +61,28 @@ pub fn Matrix.remove(edit self, finished: Gang) {
   for at in reverse 0..@rows.size {
     if not @rows[at].remove(finished) { continue }
     @loads.vacate(finished.cores)
-    if @rows[at].gangs.is_empty() { @rows.remove(at) }
+    if @rows[at].gangs.is_empty() { @rows.remove(at) } else { merge(edit @rows, at) }
     return
   }
 
   panic("only a job that's in the matrix can finish")
+}
+
+// Merges a row that has shrunk with the first that it has no core in common with. The result takes
+// the earlier of their places, so that nobody waits longer. One merge is enough, since the partner
+// already clashed with every other row.
+fn merge(edit rows: Deque<Row>, shrunk: Size) {
+  require shrunk < rows.size
+  claim every at, row in old rows {
+    every gang in row.gangs { is_in_line_by(rows, gang, at) }
+  }
+
+  for partner in 0..rows.size {
+    if partner == shrunk or not are_apart(rows[partner].used, rows[shrunk].used) { continue }
+    later = rows.remove(max(partner, shrunk))
+    rows[min(partner, shrunk)].absorb(later)
+    return
+  }
 }
 
 // Says that the gang's row is at this position in the line, or ahead of it.

@@ -51,3 +51,52 @@ test "a job that finishes frees its cores, and an empty row is dropped" {
   matrix.finish(2)
   expect matrix.rows.is_empty()
 }
+
+test "rows merge once they have no core in common" {
+  var matrix = matrix_of(4, [2, 2, 2, 2])
+  matrix.finish(0)
+  expect matrix.picture() == "..11 2233"
+  matrix.finish(3)
+  expect matrix.picture() == "2211"
+}
+
+test "rows whose holes don't line up stay apart" {
+  var matrix = matrix_of(4, [2, 2, 2, 2])
+  matrix.finish(0)
+  matrix.finish(2)
+  expect matrix.picture() == "..11 ..33"
+}
+
+test "a merged row takes the earlier place in the line, whichever of the two has shrunk" {
+  var matrix = matrix_of(4, [2, 2, 4, 2, 2])
+  expect matrix.picture() == "0011 2222 3344"
+  (first, second) = each((0, 4), (4, 0))
+  matrix.finish(first)
+  matrix.finish(second)
+  expect matrix.picture() == "3311 2222"
+}
+
+type Width = Int where 1 <= it <= 6
+type Step = arrive(Width) | finish(u8) | rotate
+
+test "no row is left empty, and no two are left that could merge" (steps: List<Step>) {
+  var matrix = Matrix.new(6), present = List<Int>()
+  for number, step in steps {
+    match step {
+      :arrive(threads) => {
+        matrix.place(number, threads)
+        present.push(number)
+      }
+      :finish(pick) => if present.size > 0 {
+        matrix.finish(present.remove(Int(pick) % present.size))
+      }
+      :rotate => if present.size > 0 { matrix.rotate() }
+    }
+
+    expect matrix.rows.map(row => row.gangs.map(gang => Int(gang.job))).join([]).sorted() == present
+    for at, row in matrix.rows {
+      expect row.used != 0
+      for earlier in 0..at { expect row.used & matrix.rows[earlier].used != 0 }
+    }
+  }
+}

@@ -41,3 +41,12 @@ pub fn Row.remove(edit self, gang: Gang) -> Bool {
   @used &= ~gang.cores
   true
 }
+
+pub fn Row.absorb(edit self, other: Row) {
+  proved require are_apart(other.used, @used)
+  claim @gangs == old @gangs + other.gangs
+  claim @used == old @used | other.used
+
+  @gangs.extend(other.gangs)
+  @used |= other.used
+}
