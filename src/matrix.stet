@@ -2,7 +2,7 @@
 //
 // The rows wait in a line. The first has the next turn, and then goes to the back. A job's wait is
 // therefore bounded by its row's position, which nothing but its own turn ever increases.
-import ./masks { CoreCount, Loads, Mask, are_apart }
+import ./masks { CoreCount, Loads, Mask, are_apart, is_within }
 import ./row { Gang, Row }
 
 pub type Matrix { all_cores: Mask, loads: Loads, pub readonly rows: Deque<Row> }
@@ -38,6 +38,34 @@ fn Matrix.best_fit(self, threads: CoreCount) -> Size? {
   }
 
   best
+}
+
+// Chooses who runs in the next turn: the first row, and any other jobs that fit in its holes. Those
+// whose own turn is soonest have first pick. The caller passes a row to reuse its memory.
+pub fn Matrix.line_up(self, edit turn: Row) {
+  require @rows.size > 0
+  claim every gang in @rows[0].gangs { turn.gangs.has(gang) }
+
+  // A job only runs whole, and on its own cores.
+  claim every gang in turn.gangs {
+    any row in @rows { row.gangs.has(gang) }
+  }
+
+  // No hole is left that a waiting job would fit.
+  claim turn.used == @all_cores or every row in @rows {
+    every gang in row.gangs { not are_apart(gang.cores, turn.used) }
+  }
+
+  turn.clear()
+  turn.absorb(@rows[0])
+  for at in 1..@rows.size {
+    invariant every seen in 0..at {
+      every gang in @rows[seen].gangs { not are_apart(gang.cores, turn.used) }
+    }
+
+    if turn.used == @all_cores { return }
+    if not is_within(@rows[at].used, turn.used) { turn.fill_from(@rows[at]) }
+  }
 }
 
 // Ends the first row's turn.

@@ -100,3 +100,32 @@ test "no row is left empty, and no two are left that could merge" (steps: List<S
     }
   }
 }
+
+fn Matrix.next_turn(self) -> Text {
+  var turn = Row.new()
+  @line_up(edit turn)
+  drawn(turn, @all_cores.count_ones())
+}
+
+test "a job fills a hole in another row, and keeps its own place too" {
+  var matrix = matrix_of(4, [3, 1, 3])
+  expect matrix.picture() == "0001 222."
+  matrix.rotate()
+  expect matrix.next_turn() == "2221"
+  matrix.rotate()
+  expect matrix.next_turn() == "0001"
+}
+
+test "a job stays out of a hole that has only some of its cores" {
+  var matrix = matrix_of(4, [2, 2, 3])
+  matrix.rotate()
+  expect matrix.next_turn() == "222."
+}
+
+test "a hole goes to the job whose own turn is soonest" {
+  var matrix = matrix_of(4, [3, 1, 3, 1, 3])
+  expect matrix.picture() == "0001 2223 444."
+  matrix.rotate()
+  matrix.rotate()
+  expect matrix.next_turn() == "4441"
+}

@@ -2,7 +2,7 @@
 import ./masks { Mask, are_apart, is_within }
 
 // All the threads of one job, which have a core each. The job is a position in the list of jobs.
-pub data Gang { job: Size, cores: Mask }
+pub data Gang { job: Size, cores: Mask } where cores != 0
 
 pub type Row { pub readonly gangs: List<Gang> = [], pub readonly used: Mask = 0 }
   // No core serves two threads at once.
@@ -49,4 +49,21 @@ pub fn Row.absorb(edit self, other: Row) {
 
   @gangs.extend(other.gangs)
   @used |= other.used
+}
+
+// Adds each of the other row's gangs whose cores are all free here.
+pub fn Row.fill_from(edit self, other: Row) {
+  claim every gang in old @gangs { @gangs.has(gang) }
+  claim every gang in @gangs { (old @gangs).has(gang) or other.gangs.has(gang) }
+  claim is_within(old @used, @used)
+  claim every gang in other.gangs { not are_apart(gang.cores, @used) }
+
+  for gang in other.gangs {
+    if are_apart(gang.cores, @used) { @add(gang) }
+  }
+}
+
+pub fn Row.clear(edit self) {
+  @gangs.clear()
+  @used = 0
 }
