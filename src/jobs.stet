@@ -1,0 +1,85 @@
+// The analysts' jobs, and the lines that describe them: NAME THREADS ARRIVAL BARRIERS WORK.
+import time
+import ./machine { Micros, end_of_time }
+import ./masks { CoreCount }
+
+// Each thread computes and then waits at a barrier for the others, and the job finishes when they
+// have all reached the last one. `fastest` and `slowest` are the least and the most that a thread
+// computes before each barrier.
+pub data Job {
+  name: Text,
+  threads: CoreCount,
+  arrival: Micros,
+  barriers: Int,
+  fastest: Micros,
+  slowest: Micros,
+} where 1 <= fastest <= slowest, 1 <= barriers <= end_of_time / slowest
+
+// Returns what one thread computes before each barrier. The threads are spread evenly from the
+// fastest to the slowest, and an only thread counts as the slowest.
+pub fn Job.work(self, thread: Int) -> Micros {
+  require 0 <= thread < @threads
+  claim @fastest <= result <= @slowest
+  claim if thread == @threads - 1 { result == @slowest }
+
+  if thread == @threads - 1 { return @slowest }
+  @fastest + (@slowest - @fastest) * thread / (@threads - 1)
+}
+
+// Returns how long the job takes if its threads are never interrupted.
+pub fn Job.time_alone(self) -> Micros { @barriers * @slowest }
+
+// Returns all that the job computes, added up over its threads.
+pub fn Job.total_work(self) -> Int {
+  @barriers * List.filled_by(@threads, thread => @work(thread)).sum(work => Int(work))
+}
+
+// Returns the jobs' positions, by arrival. Those that arrive together stay in the order given.
+pub fn in_arrival_order(jobs: [Job]) -> List<Size> {
+  var order = List.filled_by(jobs.size, at => Size(at))
+  order.sort_by_int(at => jobs[at].arrival)
+  order
+}
+
+pub table Problem | message: LogLine {
+  not_utf8        | "the line isn't UTF-8"
+  bad_fields      | "expected NAME THREADS ARRIVAL BARRIERS WORK, as in `pitching 8 0s 5000 2ms`"
+  bad_threads     | "THREADS must be a whole number, 1 or more"
+  too_wide        | "the job has more threads than the machine has cores (see --cores)"
+  bad_arrival     | "ARRIVAL must be a time from 0s to 1,000 years, such as 1.5s"
+  bad_barriers    | "BARRIERS must be a whole number, 1 or more"
+  bad_work        | "WORK must be a time from 1us to 1,000 years, or a rising range such as 1ms..2ms"
+  too_long        | "the job would take more than 1,000 years"
+}
+
+// Returns none for a line that's blank, or has only a comment.
+pub fn parse_line(line: [u8], cores: CoreCount) -> Job? {
+  claim if succeeds and result is some(job) { job.threads <= cores }
+
+  text = line.cut('#').0.utf8() else fail Problem.not_utf8
+  fields = text.words().list()
+  if fields.is_empty() { return none }
+  [name, threads_text, arrival_text, barriers_text, work_text] = fields else fail Problem.bad_fields
+
+  threads = parse_count(threads_text) else fail Problem.bad_threads
+  if threads > cores { fail Problem.too_wide }
+  arrival = parse_time(arrival_text) else fail Problem.bad_arrival
+  barriers = parse_count(barriers_text) else fail Problem.bad_barriers
+  (fastest, slowest) = parse_work(work_text) else fail Problem.bad_work
+  if barriers > end_of_time / slowest { fail Problem.too_long }
+  Job { name, threads, arrival, barriers, fastest, slowest }
+}
+
+fn parse_count(text: Str) -> Int? {
+  count = try text.to_int()
+  if count >= 1 { count } else { none }
+}
+
+fn parse_time(text: Str) -> Micros? { Micros.of((try time.parse_duration(text)).micros()) }
+
+fn parse_work(text: Str) -> (Micros, Micros)? {
+  (low, high) = text.cut_text("..")
+  fastest = try parse_time(low)
+  slowest = try parse_time(high else low)
+  if 1 <= fastest <= slowest { (fastest, slowest) } else { none }
+}

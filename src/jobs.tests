@@ -1,0 +1,57 @@
+fn parsed(line: Str) -> Job { parse_line(line, 8) else panic("the line has no job") }
+
+test "a line gives a job, with its times in microseconds" {
+  expect parse_line(" pitching\t8  1.5s 5000 250us..2ms  # nightly", 8) == Job {
+    name: "pitching",
+    threads: 8,
+    arrival: 1_500_000,
+    barriers: 5000,
+    fastest: 250,
+    slowest: 2000,
+  }
+
+  expect parsed("a 1 0 1 1h30m").time_alone() == 5_400_000_000
+  expect parsed("a 1 0s 1 1500ns").slowest == 1
+}
+
+test "blank lines and comments hold no job" {
+  expect parse_line(each("", " \t", "# a 1 0s 1 1ms"), 8) is none
+}
+
+test "each mistake is named" {
+  expect parse_line([0xff], 8) fails :not_utf8
+  expect parse_line(each("a 1 0s 1", "a b 1 0s 1 1ms"), 8) fails :bad_fields
+  expect parse_line("a 9 0s 1 1ms", 8) fails :too_wide
+}
+
+test "a count is a whole number from 1 up" {
+  count = each("0", "-1", "1.5", "many")
+  expect parse_line("a {count} 0s 1 1ms", 8) fails :bad_threads
+  expect parse_line("a 1 0s {count} 1ms", 8) fails :bad_barriers
+}
+
+test "an arrival has a unit, and is on the clock" {
+  expect parse_line("a 1 {each("-1s", "5", "1001y")} 1 1ms", 8) fails :bad_arrival
+}
+
+test "work is more than nothing, and its range rises" {
+  work = each("0s", "999ns", "0s..1ms", "2ms..1ms", "1ms..", "..1ms", "1001y")
+  expect parse_line("a 1 0s 1 {work}", 8) fails :bad_work
+}
+
+test "a job can be as long as the clock, and no longer" {
+  expect parsed("a 8 0s 1000 1y").total_work() == 8 * end_of_time
+  expect parse_line("a 1 0s {each(1001, Int.max_value())} 1y", 8) fails :too_long
+}
+
+test "a range of work is spread evenly over the threads" {
+  job = parsed("a 4 0s 3 10us..20us")
+  expect List.filled_by(4, thread => job.work(thread)) == [10, 13, 16, 20]
+  expect job.time_alone() == 60 and job.total_work() == 177
+  expect parsed("a 1 0s 3 10us..20us").total_work() == 60
+}
+
+test "jobs that arrive together keep their order" {
+  lines = ["a 1 2s 1 1s", "b 1 1s 1 1s", "c 1 2s 1 1s", "d 1 1s 1 1s"]
+  expect in_arrival_order(lines.map(line => parsed(line))) == [1, 3, 0, 2]
+}
