@@ -1,0 +1,37 @@
+import sim
+import tasks
+
+// Its threads compute for 4 and 8 microseconds in all.
+fn pair() -> Job {
+  Job { name: "pair", threads: 2, arrival: 0, barriers: 2, fastest: 2, slowest: 4 }
+}
+
+test "all of the machine's time is useful, spinning, switching or idle" {
+  var ledger = Ledger.new(3, 1)
+  ledger.book(Stint { job: 0, cores: 0b101, from: 5, starts: 6, until: 10 })
+  ledger.book(Stint { job: 0, cores: 0b100, from: 12, starts: 14, until: 20 })
+  ledger.book(Stint { job: 0, cores: 0b001, from: 10, starts: 10, until: 13 })
+
+  outcome = ledger.close([pair()])
+  expect outcome.elapsed == 20
+  expect outcome.jobs == [JobOutcome { finish: 20, useful: 12, spinning: 5 }]
+  expect (outcome.useful, outcome.spinning, outcome.switching, outcome.idle) == (12, 5, 4, 39)
+}
+
+test "a core can't be booked twice" {
+  sim.allow_panics(1)
+  expect tasks.isolated(() => {
+    var ledger = Ledger.new(2, 2)
+    ledger.book(Stint { job: 0, cores: 0b11, from: 0, starts: 0, until: 10 })
+    ledger.book(Stint { job: 1, cores: 0b10, from: 9, starts: 10, until: 20 })
+  }) fails tasks.StopReport { .. }
+}
+
+test "the books can't be closed with work left undone" {
+  sim.allow_panics(1)
+  expect tasks.isolated(() => {
+    var ledger = Ledger.new(2, 1)
+    ledger.book(Stint { job: 0, cores: 0b11, from: 0, starts: 1, until: 6 })
+    _ = ledger.close([pair()])
+  }) fails tasks.StopReport { .. }
+}
