@@ -9,3 +9,12 @@ pub type Micros = Int where 0 <= it <= end_of_time
 
 // A turn lasts one quantum. A core that changes threads spends the first part of it switching.
 pub data Machine { cores: CoreCount, quantum: Micros, switch: Micros } where switch < quantum
+
+// A simulation fails with this if its jobs aren't finished by the end of time.
+pub data OutOfTime {}
+
+pub inline fn on_the_clock(time: Int) -> Micros {
+  require time >= 0
+
+  Micros.of(time) else fail OutOfTime {}
+}

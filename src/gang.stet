@@ -1,0 +1,59 @@
+// Simulates gang scheduling, a turn at a time.
+//
+// A gang's threads always run together, so the slowest is never kept waiting. The job's progress is
+// then just how long it has run, however many barriers it has passed.
+import ./jobs { Job, in_arrival_order }
+import ./ledger { Stint }
+import ./machine { Machine, Micros, on_the_clock }
+import ./matrix { Matrix }
+import ./row { Row }
+
+type Progress { left: Micros, stopped_at: Micros? = none }
+
+// Passes each job's part in each turn to `record`. The matrix only changes between turns.
+pub fn simulate(machine: Machine, jobs: [Job], record: fn(Stint)) {
+  var matrix = Matrix.new(machine.cores), turn = Row.new(), now: Micros = 0
+  var progress = jobs.map(job => Progress { left: job.time_alone() })
+  var arrivals = Deque.of(in_arrival_order(jobs))
+  loop {
+    if matrix.rows.is_empty() {
+      next = arrivals.first() else return
+      now = max(now, jobs[next].arrival)
+    }
+
+    while arrivals.first() is some(job) and jobs[job].arrival <= now {
+      matrix.place(job, jobs[job].threads)
+      arrivals.pop_front()
+    }
+
+    matrix.line_up(edit turn)
+    now = run_turn(machine, turn, now, edit progress, record)
+    matrix.rotate()
+    for gang in turn.gangs {
+      if progress[gang.job].left == 0 { matrix.remove(gang) }
+    }
+  }
+}
+
+// Returns when the turn ends, which is early if all its jobs finish.
+fn run_turn(
+  machine: Machine,
+  turn: Row,
+  from: Micros,
+  edit progress: [Progress],
+  record: fn(Stint),
+) -> Micros {
+  var end = from
+  for gang in turn.gangs {
+    edit job = progress[gang.job]
+
+    // A job that ran in the last turn too is still on its cores.
+    starts = if job.stopped_at == from { from } else { on_the_clock(from + machine.switch) }
+    until = on_the_clock(min(starts + job.left, from + machine.quantum))
+    record(Stint { job: gang.job, cores: gang.cores, from, starts, until })
+    job = Progress { left: job.left - (until - starts), stopped_at: until }
+    end = max(end, until)
+  }
+
+  end
+}
