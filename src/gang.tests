@@ -1,4 +1,7 @@
+import random
+import ./ledger { Ledger }
 import ./machine { OutOfTime, end_of_time }
+import ./model { Model, World, random_world }
 
 fn job(threads: Int, arrival: Int, length: Int) -> Job {
   Job { name: "job", threads, arrival, barriers: 1, fastest: 1, slowest: length }
@@ -36,4 +39,97 @@ test "the clock can be run to its end, but not past it" {
   last = end_of_time - 6
   expect schedule([job(1, last, 5)]) == "0:{last}-{last + 1}-{end_of_time}"
   expect schedule([job(1, last, 6)]) fails OutOfTime {}
+}
+
+// In the model, a row is a list of jobs.
+fn cores_of(model: Model, row: [Int]) -> List<Int> { row.flat_map(at => model.jobs[at].cores) }
+
+fn clash(model: Model, a: [Int], b: [Int]) -> Bool {
+  taken = cores_of(model, a)
+  cores_of(model, b).any(core => taken.has(core))
+}
+
+fn merge_a_pair(model: Model, edit rows: List<List<Int>>) -> Bool {
+  for first in 0..rows.size {
+    for second in first + 1..rows.size {
+      if clash(model, rows[first], rows[second]) { continue }
+      moved = rows.remove(second)
+      rows[first].append(moved)
+      return true
+    }
+  }
+
+  false
+}
+
+fn modeled(world: World) -> Model {
+  var model = Model.new(world), rows = List<List<Int>>()
+  while not model.is_over() {
+    for newcomer in model.newcomers() {
+      room = world.machine.cores - world.jobs[newcomer].threads
+      rows.push([])
+      best = List
+        .filled_by(rows.size, at => (-cores_of(model, rows[at]).size, at))
+        .filter(((minus_used, _)) => -minus_used <= room)
+        .sorted()[0].1
+      model.settle(newcomer, cores_of(model, rows[best]))
+      rows[best].push(newcomer)
+      rows.retain(row => not row.is_empty())
+    }
+
+    if rows.is_empty() {
+      model.pass_a_microsecond()
+      continue
+    }
+
+    var turn = List<Int>()
+    for at in rows.join([]) {
+      if not clash(model, turn, [at]) { turn.push(at) }
+    }
+
+    for core in 0..world.machine.cores {
+      owner = turn.filter(at => model.jobs[at].cores.has(core)).first()
+      model.assign(core, owner)
+    }
+
+    for _ in 0..world.machine.quantum {
+      if turn.any(at => model.jobs[at].finish is none) { model.pass_a_microsecond() }
+    }
+
+    rows.push(rows.remove(0))
+    for finished in turn.filter(at => model.jobs[at].finish is not none) {
+      for edit row in rows { row.retain(at => at != finished) }
+      rows.retain(row => not row.is_empty())
+      while merge_a_pair(model, edit rows) {}
+    }
+  }
+
+  model
+}
+
+test "it agrees with the model" (seed: u32) {
+  var rng = random.new(seed)
+  world = random_world(edit rng)
+  var ledger = Ledger.new(world.machine.cores, world.jobs.size)
+  simulate(world.machine, world.jobs, stint => ledger.book(stint))
+  modeled(world).expect_outcome(ledger.close(world.jobs))
+}
+
+test "a job runs whole, never early, and no row has two turns while it waits" (seed: u32) {
+  var rng = random.new(seed), stints = List<Stint>()
+  world = random_world(edit rng)
+  simulate(world.machine, world.jobs, stint => stints.push(stint))
+
+  // A turn's first stint is that of a job whose own row has the turn.
+  leaders = stints.chunks_by(stint => stint.from).map(turn => turn[0])
+  for at, given in world.jobs {
+    var waiting_since = given.arrival
+    for stint in stints.filter(stint => stint.job == at) {
+      expect stint.cores.count_ones() == given.threads
+      expect stint.from >= waiting_since
+      ahead = leaders.filter(leader => waiting_since <= leader.from < stint.from)
+      expect Set.of(ahead.map(leader => leader.job)).size == ahead.size
+      waiting_since = stint.until
+    }
+  }
 }
