@@ -1,0 +1,86 @@
+// Lays out what the simulations found. Times are printed in full, so the columns add up exactly.
+import time
+import unicode { Align }
+import ./jobs { Job }
+import ./ledger { CoreTime, Outcome }
+import ./machine { Machine, Micros }
+
+pub fn report(machine: Machine, jobs: [Job], gang: Outcome) -> Text {
+  [heading(machine, jobs.size), job_table(jobs, gang), time_table(gang)].join("\n")
+}
+
+fn heading(machine: Machine, job_count: Int) -> Text {
+  """
+    {job_count.with_noun("job", "jobs")} on {machine.cores.with_noun("core", "cores")}. A turn is {short(machine.quantum)}, and a switch takes {short(machine.switch)}.
+    Times are in seconds. Spinning and core time are added up over the cores.
+
+    """
+}
+
+fn job_table(jobs: [Job], gang: Outcome) -> Text {
+  var rows: List<List<Text>> = [
+    ["", "", "", "Needs", "Gang", "Gang"],
+    ["Job", "Threads", "Arrives", "alone", "finish", "spinning"],
+  ]
+  for at, job in jobs {
+    rows.push([
+      job.name,
+      "{job.threads}",
+      seconds(job.arrival),
+      seconds(job.time_alone()),
+      seconds(gang.jobs[at].finish),
+      seconds(gang.jobs[at].spinning),
+    ])
+  }
+
+  aligned(rows)
+}
+
+table Use {
+  useful
+  spinning
+  switching
+  idle
+  total
+}
+
+fn spent(outcome: Outcome, use: Use) -> CoreTime {
+  match use {
+    :useful => outcome.useful
+    :spinning => outcome.spinning
+    :switching => outcome.switching
+    :idle => outcome.idle
+    :total => outcome.cores * outcome.elapsed
+  }
+}
+
+fn time_table(gang: Outcome) -> Text {
+  var rows: List<List<Text>> = [["Core time", "Gang", ""]]
+  for use in Use.all {
+    rows.push([use.name, seconds(spent(gang, use)), share(gang, use)])
+  }
+
+  aligned(rows)
+}
+
+fn share(outcome: Outcome, use: Use) -> Text {
+  tenths = spent(outcome, use).mul_div(1000, spent(outcome, :total), :half_even)
+    else panic("every job takes some time")
+  "{tenths / 10}.{tenths % 10}%"
+}
+
+// The first column has labels, and the others have numbers.
+fn aligned(rows: [List<Text>]) -> Text {
+  sides = List.filled_by(rows[0].size, column => if column == 0 { Align.left } else { Align.right })
+  unicode.format_table(rows, sides)
+}
+
+fn seconds(micros: CoreTime) -> Text { "{micros / 1_000_000}.{(micros % 1_000_000).zero_pad(6)}" }
+
+fn short(micros: Micros) -> Text { time.format_duration(micros * 1us) }
+
+test seconds {
+  0             => "0.000000"
+  1_050         => "0.001050"
+  3_600_000_001 => "3600.000001"
+}
