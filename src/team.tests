@@ -1,0 +1,48 @@
+// Before each barrier, the thread on core 1 computes for 2, and the one on core 5 for 10.
+fn pair(barriers: Int) -> Team {
+  job = Job { name: "pair", threads: 2, arrival: 0, barriers, fastest: 2, slowest: 10 }
+  Team.new(job, 0b100010)
+}
+
+test "a team that runs together goes at the pace of its slowest thread" {
+  barriers = each(1, 2, 3, 1_000_000_000_000)
+  var team = pair(barriers)
+  team.start(1, 0, 1)
+  expect team.finish_time() == not_due
+  team.start(5, 0, 1)
+  expect team.finish_time() == 1 + 10 * barriers
+}
+
+test "a thread gets no further than the next barrier without its partner" {
+  var team = pair(3)
+  team.start(5, 0, 0)
+  team.start(1, 500, 500)
+  expect team.finish_time() == 502 + 20
+}
+
+test "a stopped thread keeps its progress, however many barriers have gone by" {
+  var team = pair(1_000_000_000_000)
+  team.start(1, 0, 0)
+  team.start(5, 0, 0)
+  team.stop(5, 9_000_000_000_007)
+  expect team.finish_time() == not_due
+  team.start(5, 9_000_000_000_107, 9_000_000_000_108)
+  expect team.finish_time() == 10_000_000_000_101
+}
+
+test "a thread that has reached the last barrier needn't be running for the job to finish" {
+  var team = pair(1)
+  team.start(1, 0, 0)
+  team.stop(1, 2)
+  team.start(5, 20, 21)
+  expect team.finish_time() == 31
+}
+
+test "a barrier can open while a thread that has reached it is still being switched in" {
+  var team = pair(3)
+  team.start(5, 0, 0)
+  team.stop(5, 10)
+  team.start(1, 10, 10)
+  team.start(5, 11, 15)
+  expect team.finish_time() == 15 + 20
+}
