@@ -65,6 +65,13 @@ pub fn Loads.vacate(edit self, cores: Mask) {
   each_core(cores, core => { @threads[core] -= 1 })
 }
 
+// Returns the cores that have more than one thread.
+pub fn Loads.crowded(self) -> Mask {
+  var cores: Mask = 0
+  for core, threads in @threads { cores |= u64(threads > 1) << core }
+  cores
+}
+
 fn Loads.lightest(self, offered: Mask) -> Core {
   require offered != 0
   claim has(offered, result)

@@ -19,7 +19,7 @@ pub type Team {
   threads: List<Thread>,  // by core, from the lowest
   slowest: Micros,
   barriers_left: Int,
-  running: Mask = 0,
+  pub readonly running: Mask = 0,
   holding_up: Mask,         // the stopped threads that haven't reached the next barrier
   opens_at: Int = not_due,  // when the last thread will reach that barrier
 }
