@@ -5,15 +5,16 @@
 import cli
 import io
 import ./gang
+import ./independent
 import ./jobs { Job, Problem }
 import ./ledger { Ledger }
 import ./machine { Machine, OutOfTime, end_of_time }
 import ./masks { CoreCount }
 import ./report { report }
 
-// Simulates gang scheduling of the jobs in FILE, or on standard input. Each line is
-// NAME THREADS ARRIVAL BARRIERS WORK, as in `pitching 8 0s 5000 1ms..2ms`, where WORK is what the
-// threads compute before each barrier.
+// Compares gang scheduling with independent scheduling, for the jobs in FILE or on standard input.
+// Each line is NAME THREADS ARRIVAL BARRIERS WORK, as in `pitching 8 0s 5000 1ms..2ms`, where WORK
+// is what the threads compute before each barrier.
 data Options {
   file: cli.FileOrDash?,
   cores: CoreCount = 16,     // how many cores the machine has
@@ -56,7 +57,11 @@ fn run(options: Options) -> Text {
 
   var ganged = Ledger.new(machine.cores, given.size)
   gang.simulate(machine, given, stint => ganged.book(stint))
-  report(machine, given, ganged.close(given))
+
+  var apart = Ledger.new(machine.cores, given.size)
+  independent.simulate(machine, given, stint => apart.book(stint))
+
+  report(machine, given, ganged.close(given), apart.close(given))
 }
 
 fn main() -> u8 {

@@ -17,23 +17,37 @@ test "the report, from a file or from standard input" with scenarios {
     2 jobs on 2 cores. A turn is 10ms, and a switch takes 1ms.
     Times are in seconds. Spinning and core time are added up over the cores.
 
-                                    Needs      Gang      Gang
-    Job       Threads   Arrives     alone    finish  spinning
-    pitching        2  0.000000  0.016000  0.028000  0.008000
-    fielding        2  0.000000  0.010000  0.030000  0.000000
+                                    Needs      Gang  Independent      Gang  Independent
+    Job       Threads   Arrives     alone    finish       finish  spinning     spinning
+    pitching        2  0.000000  0.016000  0.028000     0.039000  0.008000     0.010000
+    fielding        2  0.000000  0.010000  0.030000     0.041000  0.000000     0.018000
 
-    Core time      Gang
-    useful     0.044000   73.3%
-    spinning   0.008000   13.3%
-    switching  0.008000   13.3%
-    idle       0.000000    0.0%
-    total      0.060000  100.0%
+    Core time      Gang          Independent
+    useful     0.044000   73.3%     0.044000   53.7%
+    spinning   0.008000   13.3%     0.028000   34.1%
+    switching  0.008000   13.3%     0.010000   12.2%
+    idle       0.000000    0.0%     0.000000    0.0%
+    total      0.060000  100.0%     0.082000  100.0%
+
+                          Gang  Independent
+    Last finish       0.030000     0.041000
+    Mean turnaround   0.029000     0.040000
+    Jobs done sooner         2            0
 
     """
   with_tool(() => {
     expect run_command("jobs --cores 2 --switch 1ms") == CommandResult { stdout: expected }
     expect run_command("-c 2 -s 1ms", input: two_jobs) == CommandResult { stdout: expected }
     expect run_command("- -c 2 -s 1ms", input: two_jobs) == CommandResult { stdout: expected }
+  })
+}
+
+test "turnaround counts from arrival, and a tie is sooner for neither" with scenarios {
+  with_tool(() => {
+    printed = run_command("--switch 0s", input: "a 1 5s 1 1s\nb 1 0s 1 2s").stdout
+    expect printed.contains("Last finish       6.000000     6.000000\n")
+    expect printed.contains("Mean turnaround   1.500000     1.500000\n")
+    expect printed.contains("Jobs done sooner         0            0\n")
   })
 }
 

@@ -5,22 +5,28 @@ import ./jobs { Job }
 import ./ledger { CoreTime, Outcome }
 import ./machine { Machine, Micros }
 
-pub fn report(machine: Machine, jobs: [Job], gang: Outcome) -> Text {
-  [heading(machine, jobs.size), job_table(jobs, gang), time_table(gang)].join("\n")
+pub fn report(machine: Machine, jobs: [Job], gang: Outcome, independent: Outcome) -> Text {
+  [
+    heading(machine, jobs.size),
+    job_table(jobs, gang, independent),
+    time_table(gang, independent),
+    summary(jobs, gang, independent),
+  ].join("\n")
 }
 
 fn heading(machine: Machine, job_count: Int) -> Text {
+  load = "{job_count.with_noun("job", "jobs")} on {machine.cores.with_noun("core", "cores")}"
   """
-    {job_count.with_noun("job", "jobs")} on {machine.cores.with_noun("core", "cores")}. A turn is {short(machine.quantum)}, and a switch takes {short(machine.switch)}.
+    {load}. A turn is {short(machine.quantum)}, and a switch takes {short(machine.switch)}.
     Times are in seconds. Spinning and core time are added up over the cores.
 
     """
 }
 
-fn job_table(jobs: [Job], gang: Outcome) -> Text {
+fn job_table(jobs: [Job], gang: Outcome, independent: Outcome) -> Text {
   var rows: List<List<Text>> = [
-    ["", "", "", "Needs", "Gang", "Gang"],
-    ["Job", "Threads", "Arrives", "alone", "finish", "spinning"],
+    ["", "", "", "Needs", "Gang", "Independent", "Gang", "Independent"],
+    ["Job", "Threads", "Arrives", "alone", "finish", "finish", "spinning", "spinning"],
   ]
   for at, job in jobs {
     rows.push([
@@ -29,7 +35,9 @@ fn job_table(jobs: [Job], gang: Outcome) -> Text {
       seconds(job.arrival),
       seconds(job.time_alone()),
       seconds(gang.jobs[at].finish),
+      seconds(independent.jobs[at].finish),
       seconds(gang.jobs[at].spinning),
+      seconds(independent.jobs[at].spinning),
     ])
   }
 
@@ -54,13 +62,41 @@ fn spent(outcome: Outcome, use: Use) -> CoreTime {
   }
 }
 
-fn time_table(gang: Outcome) -> Text {
-  var rows: List<List<Text>> = [["Core time", "Gang", ""]]
+fn time_table(gang: Outcome, independent: Outcome) -> Text {
+  var rows: List<List<Text>> = [["Core time", "Gang", "", "Independent", ""]]
   for use in Use.all {
-    rows.push([use.name, seconds(spent(gang, use)), share(gang, use)])
+    rows.push([
+      use.name,
+      seconds(spent(gang, use)),
+      share(gang, use),
+      seconds(spent(independent, use)),
+      share(independent, use),
+    ])
   }
 
   aligned(rows)
+}
+
+fn summary(jobs: [Job], gang: Outcome, independent: Outcome) -> Text {
+  aligned([
+    ["", "Gang", "Independent"],
+    ["Last finish", seconds(gang.elapsed), seconds(independent.elapsed)],
+    ["Mean turnaround", mean_turnaround(jobs, gang), mean_turnaround(jobs, independent)],
+    ["Jobs done sooner", "{done_sooner(gang, independent)}", "{done_sooner(independent, gang)}"],
+  ])
+}
+
+// A job's turnaround runs from its arrival to its finish. The mean is rounded down.
+fn mean_turnaround(jobs: [Job], outcome: Outcome) -> Text {
+  var total: i128 = 0
+  for at, job in jobs { total += outcome.jobs[at].finish - job.arrival }
+  seconds(Int(total / jobs.size))
+}
+
+fn done_sooner(outcome: Outcome, rival: Outcome) -> Int {
+  var count = 0
+  for at, job in outcome.jobs { count += Int(job.finish < rival.jobs[at].finish) }
+  count
 }
 
 fn share(outcome: Outcome, use: Use) -> Text {
