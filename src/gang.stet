@@ -10,8 +10,9 @@ import ./row { Row }
 
 type Progress { left: Micros, stopped_at: Micros? = none }
 
-// Passes each job's part in each turn to `record`. The matrix only changes between turns.
-pub fn simulate(machine: Machine, jobs: [Job], record: fn(Stint)) {
+// Passes the matrix to `watch` as each turn begins, and then each job's part in the turn to
+// `record`. The matrix only changes between turns.
+pub fn simulate(machine: Machine, jobs: [Job], watch: fn(Micros, Matrix), record: fn(Stint)) {
   var matrix = Matrix.new(machine.cores), turn = Row.new(), now: Micros = 0
   var progress = jobs.map(job => Progress { left: job.time_alone() })
   var arrivals = Deque.of(in_arrival_order(jobs))
@@ -26,6 +27,7 @@ pub fn simulate(machine: Machine, jobs: [Job], record: fn(Stint)) {
       arrivals.pop_front()
     }
 
+    watch(now, matrix)
     matrix.line_up(edit turn)
     now = run_turn(machine, turn, now, edit progress, record)
     matrix.rotate()

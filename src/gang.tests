@@ -10,9 +10,14 @@ fn job(threads: Int, arrival: Int, length: Int) -> Job {
 // Writes each stint as JOB:FROM-STARTS-UNTIL, on four cores that take 1 of every 10 to switch.
 fn schedule(jobs: [Job]) -> Text {
   var stints = List<Text>()
-  simulate(Machine { cores: 4, quantum: 10, switch: 1 }, jobs, stint => {
-    stints.push("{stint.job}:{stint.from}-{stint.starts}-{stint.until}")
-  })
+  simulate(
+    Machine { cores: 4, quantum: 10, switch: 1 },
+    jobs,
+    (_, _) => {},
+    stint => {
+      stints.push("{stint.job}:{stint.from}-{stint.starts}-{stint.until}")
+    },
+  )
 
   stints.join(" ")
 }
@@ -111,25 +116,45 @@ test "it agrees with the model" (seed: u32) {
   var rng = random.new(seed)
   world = random_world(edit rng)
   var ledger = Ledger.new(world.machine.cores, world.jobs.size)
-  simulate(world.machine, world.jobs, stint => ledger.book(stint))
+  simulate(world.machine, world.jobs, (_, _) => {}, stint => ledger.book(stint))
   modeled(world).expect_outcome(ledger.close(world.jobs))
 }
 
-test "a job runs whole, never early, and no row has two turns while it waits" (seed: u32) {
-  var rng = random.new(seed), stints = List<Stint>()
-  world = random_world(edit rng)
-  simulate(world.machine, world.jobs, stint => stints.push(stint))
+// The time that a turn began, and the jobs of each row in the line.
+data Turn { from: Int, line: List<List<Size>> }
 
-  // A turn's first stint is that of a job whose own row has the turn.
-  leaders = stints.chunks_by(stint => stint.from).map(turn => turn[0])
+// From its arrival to its finish, a job is in the line, and moves up at every turn until it's
+// first. It then runs, with all its threads.
+fn expect_fair_turns(seed: u32) {
+  var rng = random.new(seed), turns = List<Turn>(), stints = List<Stint>()
+  world = random_world(edit rng)
+  simulate(
+    world.machine,
+    world.jobs,
+    (from, matrix) => {
+      turns.push(Turn { from, line: matrix.rows.map(row => row.gangs.map(gang => gang.job)) })
+    },
+    stint => stints.push(stint),
+  )
+
   for at, given in world.jobs {
-    var waiting_since = given.arrival
-    for stint in stints.filter(stint => stint.job == at) {
-      expect stint.cores.count_ones() == given.threads
-      expect stint.from >= waiting_since
-      ahead = leaders.filter(leader => waiting_since <= leader.from < stint.from)
-      expect Set.of(ahead.map(leader => leader.job)).size == ahead.size
-      waiting_since = stint.until
+    own = stints.filter(stint => stint.job == at)
+    expect own.all(
+      stint => stint.cores.count_ones() == given.threads and stint.from >= given.arrival
+    )
+    finish = own[own.size - 1].until
+    var last_place = 0
+    for turn in turns.filter(turn => given.arrival <= turn.from < finish) {
+      place = turn.line.find_where(row => row.has(at)) else panic("the job has no row")
+      expect last_place == 0 or place < last_place
+      expect place > 0 or own.any(stint => stint.from == turn.from)
+      last_place = place
     }
   }
+}
+
+test "every job gets its turn in each rotation" (seed: u32) { expect_fair_turns(seed) }
+
+test "a job that merges into an earlier row has an extra turn, at nobody's cost" {
+  expect_fair_turns(1494163107)
 }

@@ -56,7 +56,7 @@ fn run(options: Options) -> Text {
   given = read_jobs(options.file?.path(), machine.cores)
 
   var ganged = Ledger.new(machine.cores, given.size)
-  gang.simulate(machine, given, stint => ganged.book(stint))
+  gang.simulate(machine, given, (_, _) => {}, stint => ganged.book(stint))
 
   var apart = Ledger.new(machine.cores, given.size)
   independent.simulate(machine, given, stint => apart.book(stint))
