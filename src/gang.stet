@@ -12,7 +12,12 @@ type Progress { left: Micros, stopped_at: Micros? = none }
 
 // Passes the matrix to `watch` as each turn begins, and then each job's part in the turn to
 // `record`. The matrix only changes between turns.
-pub fn simulate(machine: Machine, jobs: [Job], watch: fn(Micros, Matrix), record: fn(Stint)) {
+pub fn simulate<E>(
+  machine: Machine,
+  jobs: [Job],
+  watch: fn(Micros, Matrix) fails E,
+  record: fn(Stint),
+) {
   var matrix = Matrix.new(machine.cores), turn = Row.new(), now: Micros = 0
   var progress = jobs.map(job => Progress { left: job.time_alone() })
   var arrivals = Deque.of(in_arrival_order(jobs))

@@ -1,4 +1,4 @@
-// gang [FILE] [--cores N] [--quantum TIME] [--switch TIME]
+// gang [FILE] [--cores N] [--quantum TIME] [--switch TIME] [--matrix]
 //
 // Exits with 1 for a mistake in the jobs, 2 for a wrong option or input that can't be read, and 3
 // if the report couldn't be written.
@@ -7,9 +7,10 @@ import io
 import ./gang
 import ./independent
 import ./jobs { Job, Problem }
-import ./ledger { Ledger }
+import ./ledger { Ledger, Outcome }
 import ./machine { Machine, OutOfTime, end_of_time }
 import ./masks { CoreCount }
+import ./picture { picture }
 import ./report { report }
 
 // Compares gang scheduling with independent scheduling, for the jobs in FILE or on standard input.
@@ -20,6 +21,7 @@ data Options {
   cores: CoreCount = 16,     // how many cores the machine has
   quantum: Duration = 10ms,  // how long a turn is
   switch: Duration = 100us,  // how much of a turn a core loses if it changes threads
+  matrix: Bool,              // draw the matrix each time that it changes
 }
   where switch < quantum, "--switch must be shorter than --quantum",
     quantum.micros() <= end_of_time, "--quantum can't be more than 1,000 years"
@@ -28,11 +30,13 @@ Options is cli.Cli {
   file as "FILE",
   cores as "-c --cores N",
   quantum as "-q --quantum TIME",
-  switch as "-s --switch TIME"
+  switch as "-s --switch TIME",
+  matrix as "-m --matrix"
 }
 
 type BadLine { number: Int, problem: Problem }
 type NoJobs {}
+type LostOutput { cause: io.Error }
 
 fn read_jobs(path: Path?, cores: CoreCount) -> List<Job> {
   var found = List<Job>(), number = 0
@@ -46,7 +50,32 @@ fn read_jobs(path: Path?, cores: CoreCount) -> List<Job> {
   found
 }
 
-fn run(options: Options) -> Text {
+fn print(text: Str) {
+  io.write_stdout(text) catch cause { fail LostOutput { cause } }
+}
+
+fn gang_outcome(machine: Machine, given: [Job], draws_matrix: Bool) -> Outcome {
+  var ledger = Ledger.new(machine.cores, given.size), changes_drawn = 0
+  gang.simulate(
+    machine,
+    given,
+    (now, matrix) => {
+      if not draws_matrix or matrix.changes == changes_drawn { return }
+      changes_drawn = matrix.changes
+      print(picture(now, matrix, given, machine.cores))
+    },
+    stint => ledger.book(stint),
+  )
+  ledger.close(given)
+}
+
+fn independent_outcome(machine: Machine, given: [Job]) -> Outcome {
+  var ledger = Ledger.new(machine.cores, given.size)
+  independent.simulate(machine, given, stint => ledger.book(stint))
+  ledger.close(given)
+}
+
+fn run(options: Options) {
   machine = Machine {
     cores: options.cores,
     quantum: options.quantum.micros(),
@@ -54,27 +83,21 @@ fn run(options: Options) -> Text {
   }
 
   given = read_jobs(options.file?.path(), machine.cores)
-
-  var ganged = Ledger.new(machine.cores, given.size)
-  gang.simulate(machine, given, (_, _) => {}, stint => ganged.book(stint))
-
-  var apart = Ledger.new(machine.cores, given.size)
-  independent.simulate(machine, given, stint => apart.book(stint))
-
-  report(machine, given, ganged.close(given), apart.close(given))
+  ganged = gang_outcome(machine, given, options.matrix)
+  print(report(machine, given, ganged, independent_outcome(machine, given)))
 }
 
 fn main() -> u8 {
   options = cli.read<Options>("gang") catch e { return cli.report(e) }
-  text = run(options) catch e {
+  run(options) catch e {
     return match e {
       BadLine(bad) => io.report(1, "gang: line {bad.number}: {bad.problem.message}")
       NoJobs(_) => io.report(1, "gang: there are no jobs to schedule")
       OutOfTime(_) => io.report(1, "gang: the jobs wouldn't finish within 1,000 years")
       io.Error(reason) => io.report(2, "gang: {reason}")
+      LostOutput(lost) => io.report(3, "gang: the report is incomplete: {lost.cause}")
     }
   }
 
-  io.write_stdout(text) catch e { return io.report(3, "gang: the report is incomplete: {e}") }
   0
 }

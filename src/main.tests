@@ -51,6 +51,44 @@ test "turnaround counts from arrival, and a tie is sooner for neither" with scen
   })
 }
 
+test "--matrix draws each change before the report, with fills and merges" with scenarios {
+  input = "a 2 0s 1 10ms\nb 2 0s 1 50ms\nc 2 0s 1 50ms\nd 2 0s 1 20ms\n"
+  pictures = """
+    At 0.000000
+      row 1  ##..  a
+             ..##  b
+      row 2  ##..  c
+             ..##  d
+
+    At 0.010000
+      row 1  ##..  c
+             ..##  d
+      row 2  ..##  b
+             ++..  c
+
+    At 0.040000
+      row 1  ..##  b
+             ##..  c
+
+    At 0.060000
+      row 1  ..##  b
+
+
+    """
+  with_tool(() => {
+    plain = run_command("-c 4 -s 0s", input: input).stdout
+    expect run_command("-c 4 -s 0s --matrix", input: input)
+      == CommandResult { stdout: pictures + plain }
+  })
+}
+
+test "a name can't send control codes to the terminal" with scenarios {
+  with_tool(() => {
+    result = run_command("--matrix", input: "a\u{1b}[2J 1 0s 1 1ms")
+    expect result.exit_code == 0 and not result.stdout.has(0x1b)
+  })
+}
+
 test "a mistake in the jobs exits with 1" with scenarios {
   with_tool(() => {
     expect run_command("jobs --cores 1")

@@ -5,7 +5,12 @@
 import ./masks { CoreCount, Loads, Mask, are_apart, is_within }
 import ./row { Gang, Row }
 
-pub type Matrix { all_cores: Mask, loads: Loads, pub readonly rows: Deque<Row> }
+pub type Matrix {
+  all_cores: Mask,
+  loads: Loads,
+  pub readonly rows: Deque<Row>,
+  pub readonly changes: Int = 0,  // how many jobs have come or gone
+}
 
 pub fn Matrix.new(cores: CoreCount) -> Matrix {
   Matrix { all_cores: masks.first(cores), loads: Loads.new(), rows: Deque() }
@@ -27,6 +32,7 @@ pub fn Matrix.place(edit self, job: Size, threads: CoreCount) {
   if at == @rows.size { @rows.push_back(Row.new()) }
   cores = @loads.occupy(@all_cores & ~@rows[at].used, threads)
   @rows[at].add(Gang { job, cores })
+  @changes += 1
 }
 
 // Returns the row with the fewest free cores that are enough. The earlier row wins a tie.
@@ -89,6 +95,7 @@ pub fn Matrix.remove(edit self, finished: Gang) {
   for at in reverse 0..@rows.size {
     if not @rows[at].remove(finished) { continue }
     @loads.vacate(finished.cores)
+    @changes += 1
     if @rows[at].gangs.is_empty() { @rows.remove(at) } else { merge(edit @rows, at) }
     return
   }

@@ -111,7 +111,9 @@ fn aligned(rows: [List<Text>]) -> Text {
   unicode.format_table(rows, sides)
 }
 
-fn seconds(micros: CoreTime) -> Text { "{micros / 1_000_000}.{(micros % 1_000_000).zero_pad(6)}" }
+pub fn seconds(micros: CoreTime) -> Text {
+  "{micros / 1_000_000}.{(micros % 1_000_000).zero_pad(6)}"
+}
 
 fn short(micros: Micros) -> Text { time.format_duration(micros * 1us) }
 
