@@ -9,8 +9,12 @@ pub type Matrix {
   all_cores: Mask,
   loads: Loads,
   pub readonly rows: Deque<Row>,
-  pub readonly changes: Int = 0,  // how many jobs have come or gone
+  pub readonly changes: Int = 0,     // how many jobs have come or gone
+  narrowest: Int = masks.max_cores,  // no job here has fewer threads
 }
+  claim every row in @rows {
+    every gang in row.gangs { (gang.cores & @all_cores).count_ones() >= @narrowest }
+  }
 
 pub fn Matrix.new(cores: CoreCount) -> Matrix {
   Matrix { all_cores: masks.first(cores), loads: Loads.new(), rows: Deque() }
@@ -28,6 +32,7 @@ pub fn Matrix.place(edit self, job: Size, threads: CoreCount) {
     every gang in row.gangs { is_in_line_by(@rows, gang, at) }
   }
 
+  @narrowest = min(@narrowest, threads)
   at = @best_fit(threads) else @rows.size
   if at == @rows.size { @rows.push_back(Row.new()) }
   cores = @loads.occupy(@all_cores & ~@rows[at].used, threads)
@@ -58,7 +63,7 @@ pub fn Matrix.line_up(self, edit turn: Row) {
   }
 
   // No hole is left that a waiting job would fit.
-  claim turn.used == @all_cores or every row in @rows {
+  claim every row in @rows {
     every gang in row.gangs { not are_apart(gang.cores, turn.used) }
   }
 
@@ -69,7 +74,7 @@ pub fn Matrix.line_up(self, edit turn: Row) {
       every gang in @rows[seen].gangs { not are_apart(gang.cores, turn.used) }
     }
 
-    if turn.used == @all_cores { return }
+    if (@all_cores & ~turn.used).count_ones() < @narrowest { return }
     if not is_within(@rows[at].used, turn.used) { turn.fill_from(@rows[at]) }
   }
 }
@@ -91,16 +96,34 @@ pub fn Matrix.remove(edit self, finished: Gang) {
     every gang in row.gangs { gang == finished or is_in_line_by(@rows, gang, at) }
   }
 
-  // The row that has just had its turn is at the back, so the search starts there.
+  at = @row_of(finished) else panic("only a job that's in the matrix can finish")
+  @rows[at].remove(finished)
+  if @rows[at].gangs.is_empty() { @rows.remove(at) } else { merge(edit @rows, at) }
+  @narrowest = fewest_threads(@rows, @all_cores)
+  @loads.vacate(finished.cores)
+  @changes += 1
+}
+
+// The row that has just had its turn is at the back, so the search starts there.
+fn Matrix.row_of(self, gang: Gang) -> Size? {
   for at in reverse 0..@rows.size {
-    if not @rows[at].remove(finished) { continue }
-    @loads.vacate(finished.cores)
-    @changes += 1
-    if @rows[at].gangs.is_empty() { @rows.remove(at) } else { merge(edit @rows, at) }
-    return
+    if @rows[at].gangs.has(gang) { return at }
   }
 
-  panic("only a job that's in the matrix can finish")
+  none
+}
+
+fn fewest_threads(rows: Deque<Row>, all_cores: Mask) -> Int {
+  claim every row in rows {
+    every gang in row.gangs { (gang.cores & all_cores).count_ones() >= result }
+  }
+
+  var fewest = masks.max_cores
+  for row in rows {
+    for gang in row.gangs { fewest = min(fewest, (gang.cores & all_cores).count_ones()) }
+  }
+
+  fewest
 }
 
 // Merges a row that has shrunk with the first that it has no core in common with. The result takes

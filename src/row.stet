@@ -29,17 +29,13 @@ pub fn Row.add(edit self, gang: Gang) {
   @used |= gang.cores
 }
 
-// Returns false if the gang isn't in this row.
-pub fn Row.remove(edit self, gang: Gang) -> Bool {
-  claim result == (old @gangs).has(gang)
+pub fn Row.remove(edit self, gang: Gang) {
   claim every other in old @gangs { other == gang or @gangs.has(other) }
-  claim if result { @used == old @used & ~gang.cores } else { self == old self }
+  claim @used == old @used & ~gang.cores
 
-  if not is_within(gang.cores, @used) { return false }
-  at = @gangs.find(gang) else return false
+  at = @gangs.find(gang) else panic("the gang isn't in this row")
   @gangs.remove(at)
   @used &= ~gang.cores
-  true
 }
 
 pub fn Row.absorb(edit self, other: Row) {
