@@ -19,3 +19,36 @@
 6. Every job finishes, having done exactly its work, and none runs before it arrives.
 7. Gang scheduling leaves no easy room unused: no two rows could merge, and no waiting job would fit
    in a turn's holes.
+
+## Other rules
+Input
+- Times are rounded down to whole microseconds. WORK has to be at least one.
+- The clock runs for 1,000 years, so that totals are exact. Jobs that wouldn't finish by then are refused.
+- A job with more threads than the machine has cores is refused, and so is input with no jobs.
+- Jobs may be in any order, and may share a name. Those that arrive together are taken in the order given.
+- A job with one thread and a range of WORK computes for the top of the range.
+
+Both schedulers
+- A job's threads take the least loaded cores on offer, and the lower core wins a tie. The slowest
+  thread is on the highest of them.
+- A core pays for a switch whenever it starts a thread that it wasn't just running, even if it was idle.
+- A job finishes when its last thread reaches the last barrier. Until then the others spin.
+- The machine's total runs from time 0 to that scheduler's last finish, so the two totals can differ.
+
+Gang scheduling
+- The matrix only changes between turns. A job that arrives during a turn waits for its end, and the
+  cores of one that finishes are idle until then. A turn ends early once all its jobs have finished.
+- Of rows that are equally full, a job takes the one whose turn is sooner.
+- A new row joins the back of the line, behind the one that has just run.
+- A merged row takes the earlier of its two places in the line.
+- If several jobs could fill a hole, it goes to the one whose own turn is soonest.
+
+Independent scheduling
+- Each core's timer ticks once a quantum, and core c of n is c/n of a quantum behind core 0.
+- At a tick, the thread goes to the back of its core's queue, unless it hasn't yet run since its switch.
+- A core that's freed starts its next thread at once, and that turn lasts until the next tick.
+- Of the things that happen at one time, finishes come first, then arrivals, and then ticks.
+
+The report
+- Shares are rounded to a tenth of a percent, so they may not add up to 100. The times always do.
+- The mean turnaround is rounded down to a microsecond.
