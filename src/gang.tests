@@ -1,7 +1,7 @@
 import random
-import ./ledger { Ledger }
+import ./ledger { Ledger, Outcome }
 import ./machine { OutOfTime, end_of_time }
-import ./model { Model, World, random_world }
+import ./model { Model, World, crowded_world, long_world, random_world, season_world }
 
 fn job(threads: Int, arrival: Int, length: Int) -> Job {
   Job { name: "job", threads, arrival, barriers: 1, fastest: 1, slowest: length }
@@ -112,12 +112,44 @@ fn modeled(world: World) -> Model {
   model
 }
 
-test "it agrees with the model" (seed: u32) {
-  var rng = random.new(seed)
-  world = random_world(edit rng)
+fn outcome_of(world: World) -> Outcome {
   var ledger = Ledger.new(world.machine.cores, world.jobs.size)
   simulate(world.machine, world.jobs, (_, _) => {}, stint => ledger.book(stint))
-  modeled(world).expect_outcome(ledger.close(world.jobs))
+  ledger.close(world.jobs)
+}
+
+fn expect_as_modeled(world: World) { modeled(world).expect_outcome(outcome_of(world)) }
+
+test "it agrees with the model" (seed: u32) {
+  var rng = random.new(seed)
+  expect_as_modeled(random_world(edit rng))
+}
+
+test "it agrees with the model over many barriers in each of many turns" (seed: u32) {
+  var rng = random.new(seed)
+  expect_as_modeled(long_world(edit rng))
+}
+
+test "it agrees with the model when dozens of jobs share a machine of any size" (seed: u32) {
+  var rng = random.new(seed)
+  expect_as_modeled(crowded_world(edit rng))
+}
+
+test "it agrees with the model on the sample, with turns of their real length" {
+  set_time_limit(120s)
+  expect_as_modeled(season_world())
+}
+
+test "a crowded world has a deep matrix" {
+  var rng = random.new(each(1, 2, 3)), deepest = 0
+  world = crowded_world(edit rng)
+  simulate(
+    world.machine,
+    world.jobs,
+    (_, matrix) => { deepest = max(deepest, matrix.rows.size) },
+    _ => {},
+  )
+  expect deepest >= 15
 }
 
 // The time that a turn began, and the jobs of each row in the line.
@@ -125,9 +157,8 @@ data Turn { from: Int, line: List<List<Size>> }
 
 // From its arrival to its finish, a job is in the line, and moves up at every turn until it's
 // first. It then runs, with all its threads.
-fn expect_fair_turns(seed: u32) {
-  var rng = random.new(seed), turns = List<Turn>(), stints = List<Stint>()
-  world = random_world(edit rng)
+fn expect_fair_turns(world: World) {
+  var turns = List<Turn>(), stints = List<Stint>()
   simulate(
     world.machine,
     world.jobs,
@@ -153,8 +184,13 @@ fn expect_fair_turns(seed: u32) {
   }
 }
 
-test "every job gets its turn in each rotation" (seed: u32) { expect_fair_turns(seed) }
+test "every job gets its turn in each rotation" (seed: u32) {
+  var rng = random.new(seed)
+  expect_fair_turns(random_world(edit rng))
+  expect_fair_turns(crowded_world(edit rng))
+}
 
 test "a job that merges into an earlier row has an extra turn, at nobody's cost" {
-  expect_fair_turns(1494163107)
+  var rng = random.new(1494163107)
+  expect_fair_turns(random_world(edit rng))
 }

@@ -1,7 +1,7 @@
 import random
 import ./ledger { Ledger, Outcome }
 import ./machine { OutOfTime, end_of_time }
-import ./model { Model, World, random_world }
+import ./model { Model, World, crowded_world, long_world, random_world, season_world }
 
 fn outcome_of(machine: Machine, jobs: [Job]) -> Outcome {
   var ledger = Ledger.new(machine.cores, jobs.size)
@@ -63,8 +63,26 @@ fn modeled(world: World) -> Model {
   model
 }
 
+fn expect_as_modeled(world: World) {
+  modeled(world).expect_outcome(outcome_of(world.machine, world.jobs))
+}
+
 test "it agrees with the model" (seed: u32) {
   var rng = random.new(seed)
-  world = random_world(edit rng)
-  modeled(world).expect_outcome(outcome_of(world.machine, world.jobs))
+  expect_as_modeled(random_world(edit rng))
+}
+
+test "it agrees with the model over many barriers in each of many turns" (seed: u32) {
+  var rng = random.new(seed)
+  expect_as_modeled(long_world(edit rng))
+}
+
+test "it agrees with the model when dozens of jobs share a machine of any size" (seed: u32) {
+  var rng = random.new(seed)
+  expect_as_modeled(crowded_world(edit rng))
+}
+
+test "it agrees with the model on the sample, with turns of their real length" {
+  set_time_limit(120s)
+  expect_as_modeled(season_world())
 }

@@ -30,6 +30,64 @@ pub fn random_world(edit rng: random.Rng) -> World {
   World { machine, jobs }
 }
 
+// A few jobs that each pass hundreds of barriers, in many turns that hold many of them.
+pub fn long_world(edit rng: random.Rng) -> World {
+  cores = rng.between(2, 12)
+  machine = Machine { cores, quantum: rng.between(20, 80), switch: rng.below(12) }
+  var jobs = List<Job>()
+  for _ in 0..rng.between(2, 5) {
+    slowest = rng.between(1, 5)
+    jobs.push(Job {
+      name: "job",
+      threads: rng.between(1, cores),
+      arrival: rng.between(0, 500),
+      barriers: rng.between(100, 400),
+      fastest: rng.between(1, slowest),
+      slowest,
+    })
+  }
+
+  World { machine, jobs }
+}
+
+// Dozens of jobs at once, on a machine of any size. Wide ones make many rows, and narrow ones fill
+// their holes and let them merge.
+pub fn crowded_world(edit rng: random.Rng) -> World {
+  cores = if rng.below(4) == 0 { 64 } else { rng.between(2, 64) }
+  machine = Machine { cores, quantum: rng.between(3, 8), switch: rng.below(3) }
+  var jobs = List<Job>()
+  for _ in 0..rng.between(50, 90) {
+    widest = cores.ceil_div([1, 1, 2, 3][rng.below(4)])
+    slowest = rng.between(1, 4)
+    jobs.push(Job {
+      name: "job",
+      threads: rng.between(1, widest),
+      arrival: rng.between(0, 100),
+      barriers: rng.between(1, 12),
+      fastest: rng.between(1, slowest),
+      slowest,
+    })
+  }
+
+  World { machine, jobs }
+}
+
+// The sample in season.jobs with the default options, cut to a fiftieth of its length.
+pub fn season_world() -> World {
+  jobs = [
+    (16, 0, 80, 1800, 2000),
+    (10, 0, 240, 900, 1000),
+    (6, 0, 60, 2000, 2000),
+    (8, 40_000, 40, 4000, 5000),
+    (4, 100_000, 400, 500, 500),
+    (1, 100_000, 1, 240_000, 240_000),
+  ].map(((threads, arrival, barriers, fastest, slowest)) => {
+    Job { name: "job", threads, arrival, barriers, fastest, slowest }
+  })
+
+  World { machine: Machine { cores: 16, quantum: 10_000, switch: 100 }, jobs }
+}
+
 // `cores` has each thread's core, and `done` what it has computed since the last barrier.
 pub data ModelJob {
   cores: List<Int> = [],
