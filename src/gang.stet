@@ -5,7 +5,7 @@
 import ./jobs { Job, in_arrival_order }
 import ./ledger { Stint }
 import ./machine { Machine, Micros, on_the_clock }
-import ./matrix { Matrix }
+import ./matrix { Matrix, has_gang, has_job }
 import ./row { Row }
 
 type Progress { left: Micros, stopped_at: Micros? = none }
@@ -22,23 +22,44 @@ pub fn simulate<E>(
   var progress = jobs.map(job => Progress { left: job.time_alone() })
   var arrivals = Deque.of(in_arrival_order(jobs))
   loop {
+    invariant are_to_come(arrivals, matrix)
+
     if matrix.rows.is_empty() {
       next = arrivals.first() else return
       now = max(now, jobs[next].arrival)
     }
 
-    while arrivals.first() is some(job) and jobs[job].arrival <= now {
-      matrix.place(job, jobs[job].threads)
-      arrivals.pop_front()
-    }
-
+    admit(edit matrix, edit arrivals, jobs, now)
     watch(now, matrix)
     matrix.line_up(edit turn)
     now = run_turn(machine, turn, now, edit progress, record)
     matrix.rotate()
-    for gang in turn.gangs {
-      if progress[gang.job].left == 0 { matrix.remove(gang) }
-    }
+    retire_finished(edit matrix, turn, progress)
+  }
+}
+
+// Places the jobs that have arrived by now.
+fn admit(edit matrix: Matrix, edit arrivals: Deque<Size>, jobs: [Job], now: Micros) {
+  proved require are_to_come(arrivals, matrix)
+  claim are_to_come(arrivals, matrix)
+
+  while arrivals.first() is some(job) and jobs[job].arrival <= now {
+    invariant are_to_come(arrivals, matrix)
+
+    matrix.place(job, jobs[job].threads)
+    spec before = arrivals
+    arrivals.pop_front()
+    prove every at, later in arrivals { later == before[at + 1] }
+  }
+}
+
+fn retire_finished(edit matrix: Matrix, turn: Row, progress: [Progress]) {
+  claim every row in matrix.rows {
+    every gang in row.gangs { has_gang(old matrix.rows, gang) }
+  }
+
+  for gang in turn.gangs {
+    if progress[gang.job].left == 0 { matrix.remove(gang) }
   }
 }
 
@@ -63,4 +84,11 @@ fn run_turn(
   }
 
   end
+}
+
+// Says that none of these jobs is listed twice, or is in the matrix already.
+spec fn are_to_come(arrivals: Deque<Size>, matrix: Matrix) -> Bool {
+  every at, job in arrivals {
+    not has_job(matrix.rows, job) and every earlier in 0..at { arrivals[earlier] != job }
+  }
 }

@@ -36,6 +36,15 @@ pub fn Job.total_work(self) -> Int {
 
 // Returns the jobs' positions, by arrival. Those that arrive together stay in the order given.
 pub fn in_arrival_order(jobs: [Job]) -> List<Size> {
+  claim result.size == jobs.size and every job in result { job < jobs.size }
+  claim every job in 0..jobs.size { result.has(job) }
+  claim every i, later in result {
+    every earlier in result[..i] {
+      jobs[earlier].arrival < jobs[later].arrival
+        or jobs[earlier].arrival == jobs[later].arrival and earlier < later
+    }
+  }
+
   var order = List.filled_by(jobs.size, at => Size(at))
   order.sort_by_int(at => jobs[at].arrival)
   order

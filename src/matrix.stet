@@ -6,17 +6,25 @@ import ./masks { CoreCount, Loads, Mask, are_apart, is_within }
 import ./row { Gang, Row }
 
 pub type Matrix {
-  all_cores: Mask,
+  pub readonly all_cores: Mask,
   loads: Loads,
   pub readonly rows: Deque<Row>,
   pub readonly changes: Int = 0,     // how many jobs have come or gone
   narrowest: Int = masks.max_cores,  // no job here has fewer threads
 }
+  // A job only has cores that the machine has.
+  claim every row in @rows {
+    every gang in row.gangs { is_within(gang.cores, @all_cores) }
+  }
+
+  claim has_each_job_once(@rows)
   claim every row in @rows {
     every gang in row.gangs { (gang.cores & @all_cores).count_ones() >= @narrowest }
   }
 
 pub fn Matrix.new(cores: CoreCount) -> Matrix {
+  claim result.rows.is_empty() and result.all_cores == masks.first(cores)
+
   Matrix { all_cores: masks.first(cores), loads: Loads.new(), rows: Deque() }
 }
 
@@ -24,12 +32,18 @@ pub fn Matrix.new(cores: CoreCount) -> Matrix {
 // least loaded cores spreads the holes out, so that later they're more likely to be of use.
 pub fn Matrix.place(edit self, job: Size, threads: CoreCount) {
   require threads <= @all_cores.count_ones()
+  proved require not has_job(@rows, job)
+  claim @all_cores == old @all_cores
   claim any row in @rows {
     any gang in row.gangs { gang.job == job and gang.cores.count_ones() == threads }
   }
 
   claim every at, row in old @rows {
     every gang in row.gangs { is_in_line_by(@rows, gang, at) }
+  }
+
+  claim every row in @rows {
+    every gang in row.gangs { gang.job == job or has_gang(old @rows, gang) }
   }
 
   @narrowest = min(@narrowest, threads)
@@ -82,7 +96,7 @@ pub fn Matrix.line_up(self, edit turn: Row) {
 // Ends the first row's turn.
 pub fn Matrix.rotate(edit self) {
   require @rows.size > 0
-  claim @rows.size == old @rows.size
+  claim @rows.size == old @rows.size and @all_cores == old @all_cores
   claim every at in 1..@rows.size { @rows[at - 1] == (old @rows)[at] }
   claim @rows[@rows.size - 1] == (old @rows)[0]
 
@@ -92,6 +106,12 @@ pub fn Matrix.rotate(edit self) {
 // Takes out a job that has finished. Its row is dropped if that leaves it empty, and is otherwise
 // merged with another if it can be.
 pub fn Matrix.remove(edit self, finished: Gang) {
+  claim not has_job(@rows, finished.job)
+  claim @all_cores == old @all_cores
+  claim every row in @rows {
+    every gang in row.gangs { has_gang(old @rows, gang) }
+  }
+
   claim every at, row in old @rows {
     every gang in row.gangs { gang == finished or is_in_line_by(@rows, gang, at) }
   }
@@ -131,6 +151,12 @@ fn fewest_threads(rows: Deque<Row>, all_cores: Mask) -> Int {
 // already clashed with every other row.
 fn merge(edit rows: Deque<Row>, shrunk: Size) {
   require shrunk < rows.size
+  proved require has_each_job_once(rows)
+  claim has_each_job_once(rows)
+  claim every row in rows {
+    every gang in row.gangs { has_gang(old rows, gang) }
+  }
+
   claim every at, row in old rows {
     every gang in row.gangs { is_in_line_by(rows, gang, at) }
   }
@@ -146,4 +172,27 @@ fn merge(edit rows: Deque<Row>, shrunk: Size) {
 // Says that the gang's row is at this position in the line, or ahead of it.
 spec fn is_in_line_by(rows: Deque<Row>, gang: Gang, position: Int) -> Bool {
   any at, row in rows { at <= position and row.gangs.has(gang) }
+}
+
+pub spec fn has_gang(rows: Deque<Row>, gang: Gang) -> Bool {
+  any row in rows { row.gangs.has(gang) }
+}
+
+pub spec fn has_job(rows: Deque<Row>, job: Int) -> Bool {
+  any row in rows {
+    any gang in row.gangs { gang.job == job }
+  }
+}
+
+// Says that no job is in two rows, or has two sets of cores in one.
+spec fn has_each_job_once(rows: Deque<Row>) -> Bool {
+  every i, first in rows {
+    every j, second in rows {
+      every a in first.gangs {
+        every b in second.gangs {
+          if a.job == b.job { i == j and a == b }
+        }
+      }
+    }
+  }
 }

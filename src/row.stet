@@ -31,6 +31,7 @@ pub fn Row.add(edit self, gang: Gang) {
 
 pub fn Row.remove(edit self, gang: Gang) {
   claim every other in old @gangs { other == gang or @gangs.has(other) }
+  claim every other in @gangs { other != gang and (old @gangs).has(other) }
   claim @used == old @used & ~gang.cores
 
   at = @gangs.find(gang) else panic("the gang isn't in this row")
