@@ -2,6 +2,8 @@
 //
 // The rows wait in a line. The first has the next turn, and then goes to the back. A job's wait is
 // therefore bounded by its row's position, which nothing but its own turn ever increases.
+part proofs/matrix
+
 import ./masks { CoreCount, Loads, Mask, are_apart, is_within }
 import ./row { Gang, Row }
 
@@ -18,6 +20,11 @@ pub type Matrix {
   }
 
   claim has_each_job_once(@rows)
+
+  // No turn is wasted on an empty row, or on two rows that could be one.
+  claim every row in @rows { row.gangs.size > 0 }
+  claim none_could_merge(@rows)
+
   claim every row in @rows {
     every gang in row.gangs { (gang.cores & @all_cores).count_ones() >= @narrowest }
   }
@@ -50,14 +57,36 @@ pub fn Matrix.place(edit self, job: Size, threads: CoreCount) {
   at = @best_fit(threads) else @rows.size
   if at == @rows.size { @rows.push_back(Row.new()) }
   cores = @loads.occupy(@all_cores & ~@rows[at].used, threads)
+  prove if at == old @rows.size {
+    every row in old @rows { not are_apart(row.used, cores) }
+  } by {
+    prove every row in old @rows { not are_apart(row.used, cores) } by {
+      clashes_if_too_wide(cores, @all_cores, row.used)
+    }
+  }
+
   @rows[at].add(Gang { job, cores })
+  prove every other, row in old @rows { is_within(row.used, @rows[other].used) }
   @changes += 1
 }
 
 // Returns the row with the fewest free cores that are enough. The earlier row wins a tie.
 fn Matrix.best_fit(self, threads: CoreCount) -> Size? {
+  claim if result is some(at) {
+    at < @rows.size and (@all_cores & ~@rows[at].used).count_ones() >= threads
+  }
+
+  claim if result is none {
+    every row in @rows { (@all_cores & ~row.used).count_ones() < threads }
+  }
+
   var best: Size? = none, fewest_free = masks.max_cores + 1
   for at, row in @rows {
+    invariant if best is none {
+      fewest_free > masks.max_cores
+        and every seen in 0..at { (@all_cores & ~@rows[seen].used).count_ones() < threads }
+    }
+
     free = (@all_cores & ~row.used).count_ones()
     if threads <= free < fewest_free { (best, fewest_free) = (at, free) }
   }
@@ -151,8 +180,10 @@ fn fewest_threads(rows: Deque<Row>, all_cores: Mask) -> Int {
 // already clashed with every other row.
 fn merge(edit rows: Deque<Row>, shrunk: Size) {
   require shrunk < rows.size
-  proved require has_each_job_once(rows)
-  claim has_each_job_once(rows)
+  proved require has_each_job_once(rows), every row in rows { row.gangs.size > 0 }
+  proved require none_could_merge_but(rows, shrunk)
+  claim has_each_job_once(rows) and every row in rows { row.gangs.size > 0 }
+  claim none_could_merge(rows)
   claim every row in rows {
     every gang in row.gangs { has_gang(old rows, gang) }
   }
@@ -162,9 +193,21 @@ fn merge(edit rows: Deque<Row>, shrunk: Size) {
   }
 
   for partner in 0..rows.size {
+    invariant every seen in 0..partner {
+      seen == shrunk or not are_apart(rows[seen].used, rows[shrunk].used)
+    }
+
     if partner == shrunk or not are_apart(rows[partner].used, rows[shrunk].used) { continue }
-    later = rows.remove(max(partner, shrunk))
-    rows[min(partner, shrunk)].absorb(later)
+    (kept, dropped) = (min(partner, shrunk), max(partner, shrunk))
+    later = rows.remove(dropped)
+    rows[kept].absorb(later)
+    prove every at, row in old rows {
+      every gang in row.gangs {
+        rows[if at == dropped { kept } else if at < dropped { at } else { at - 1 }].gangs.has(gang)
+      }
+    }
+
+    proof one_merge_is_enough(old rows, rows, shrunk, partner)
     return
   }
 }
@@ -194,5 +237,12 @@ spec fn has_each_job_once(rows: Deque<Row>) -> Bool {
         }
       }
     }
+  }
+}
+
+// Says that every two rows have a core in common.
+spec fn none_could_merge(rows: Deque<Row>) -> Bool {
+  every i, first in rows {
+    every j, second in rows { i == j or not are_apart(first.used, second.used) }
   }
 }
