@@ -153,17 +153,17 @@ test "a crowded world has a deep matrix" {
 }
 
 // The time that a turn began, and the jobs of each row in the line.
-data Turn { from: Int, line: List<List<Size>> }
+data SeenTurn { from: Int, line: List<List<Size>> }
 
 // From its arrival to its finish, a job is in the line, and moves up at every turn until it's
 // first. It then runs, with all its threads.
 fn expect_fair_turns(world: World) {
-  var turns = List<Turn>(), stints = List<Stint>()
+  var turns = List<SeenTurn>(), stints = List<Stint>()
   simulate(
     world.machine,
     world.jobs,
     (from, matrix) => {
-      turns.push(Turn { from, line: matrix.rows.map(row => row.gangs.map(gang => gang.job)) })
+      turns.push(SeenTurn { from, line: matrix.rows.map(row => row.gangs.map(gang => gang.job)) })
     },
     stint => stints.push(stint),
   )

@@ -45,10 +45,7 @@ pub fn Matrix.place(edit self, job: Size, threads: CoreCount) {
     any gang in row.gangs { gang.job == job and gang.cores.count_ones() == threads }
   }
 
-  claim every at, row in old @rows {
-    every gang in row.gangs { is_in_line_by(@rows, gang, at) }
-  }
-
+  claim moves_nobody_back(old @rows, @rows)
   claim every row in @rows {
     every gang in row.gangs { gang.job == job or has_gang(old @rows, gang) }
   }
@@ -188,9 +185,7 @@ fn merge(edit rows: Deque<Row>, shrunk: Size) {
     every gang in row.gangs { has_gang(old rows, gang) }
   }
 
-  claim every at, row in old rows {
-    every gang in row.gangs { is_in_line_by(rows, gang, at) }
-  }
+  claim moves_nobody_back(old rows, rows)
 
   for partner in 0..rows.size {
     invariant every seen in 0..partner {
@@ -213,8 +208,14 @@ fn merge(edit rows: Deque<Row>, shrunk: Size) {
 }
 
 // Says that the gang's row is at this position in the line, or ahead of it.
-spec fn is_in_line_by(rows: Deque<Row>, gang: Gang, position: Int) -> Bool {
+pub spec fn is_in_line_by(rows: Deque<Row>, gang: Gang, position: Int) -> Bool {
   any at, row in rows { at <= position and row.gangs.has(gang) }
+}
+
+pub spec fn moves_nobody_back(before: Deque<Row>, after: Deque<Row>) -> Bool {
+  every at, row in before {
+    every gang in row.gangs { is_in_line_by(after, gang, at) }
+  }
 }
 
 pub spec fn has_gang(rows: Deque<Row>, gang: Gang) -> Bool {
