@@ -2,12 +2,13 @@
 //
 // A gang's threads always run together, so the slowest is never kept waiting. The job's progress is
 // then just how long it has run, however many barriers it has passed.
-import ./history { Turn, is_fair, is_fair_so_far, moves_up, runs, stays_fair }
+import ./history { Turn }
 import ./jobs { Job, in_arrival_order }
 import ./ledger { Stint }
 import ./machine { Machine, Micros, on_the_clock }
+import ./masks
 import ./matrix { Matrix, has_gang, has_job, is_in_line_by, moves_nobody_back }
-import ./row { Row }
+import ./row { Gang, Row }
 
 type Progress { left: Micros, stopped_at: Micros? = none }
 
@@ -20,7 +21,13 @@ pub fn simulate<E>(
   watch: fn(Micros, Matrix) fails E,
   record: fn(Stint),
 ) -> ignorable ProofOnly<List<Turn>> {
-  claim if succeeds { is_fair(result) }
+  claim if succeeds { history.is_fair(result) }
+  claim if succeeds { history.shares_no_core(result) }
+  claim if succeeds {
+    every turn in result {
+      history.runs_jobs_whole(turn, machine, jobs) and turn.until <= turn.from + machine.quantum
+    }
+  }
 
   var matrix = Matrix.new(machine.cores), turn = Row.new(), now: Micros = 0
   var progress = jobs.map(job => Progress { left: job.time_alone() })
@@ -28,7 +35,12 @@ pub fn simulate<E>(
   spec var turns = List<Turn>()
   loop {
     invariant are_to_come(arrivals, matrix)
-    invariant is_fair_so_far(turns, matrix.rows)
+    invariant matrix.all_cores == masks.first(machine.cores) and have_arrived(matrix, jobs, now)
+    invariant history.is_fair_so_far(turns, matrix.rows)
+    invariant history.shares_no_core(turns) and every past in turns { past.until <= now }
+    invariant every past in turns {
+      history.runs_jobs_whole(past, machine, jobs) and past.until <= past.from + machine.quantum
+    }
 
     if matrix.rows.is_empty() {
       next = arrivals.first() else return proof_only(turns)
@@ -40,24 +52,26 @@ pub fn simulate<E>(
     watch(now, matrix)
     matrix.line_up(edit turn)
     (end, stints) = run_turn(machine, turn, now, edit progress, record)
-    spec taken = Turn { line: matrix.rows, stints }
+    spec taken = Turn { from: now, until: end, line: matrix.rows, stints }
+    prove history.keeps_stints_apart(taken) and history.runs_jobs_whole(taken, machine, jobs)
     matrix.rotate()
     prove every ahead in 1..taken.line.size { matrix.rows[ahead - 1] == taken.line[ahead] }
     retire_finished(edit matrix, turn, progress)
     now = end
-    proof stays_fair(turns, waiting, taken, matrix.rows)
+    proof history.stays_fair(turns, waiting, taken, matrix.rows)
     spec turns = turns + [taken]
   }
 }
 
 // Places the jobs that have arrived by now.
 fn admit(edit matrix: Matrix, edit arrivals: Deque<Size>, jobs: [Job], now: Micros) {
-  proved require are_to_come(arrivals, matrix)
-  claim are_to_come(arrivals, matrix)
+  proved require are_to_come(arrivals, matrix), have_arrived(matrix, jobs, now)
+  claim are_to_come(arrivals, matrix) and have_arrived(matrix, jobs, now)
+  claim matrix.all_cores == old matrix.all_cores
   claim moves_nobody_back(old matrix.rows, matrix.rows)
 
   while arrivals.first() is some(job) and jobs[job].arrival <= now {
-    invariant are_to_come(arrivals, matrix)
+    invariant are_to_come(arrivals, matrix) and have_arrived(matrix, jobs, now)
     invariant moves_nobody_back(old matrix.rows, matrix.rows)
 
     matrix.place(job, jobs[job].threads)
@@ -68,6 +82,7 @@ fn admit(edit matrix: Matrix, edit arrivals: Deque<Size>, jobs: [Job], now: Micr
 }
 
 fn retire_finished(edit matrix: Matrix, turn: Row, progress: [Progress]) {
+  claim matrix.all_cores == old matrix.all_cores
   claim every at, row in old matrix.rows {
     every gang in row.gangs { turn.gangs.has(gang) or is_in_line_by(matrix.rows, gang, at) }
   }
@@ -90,15 +105,19 @@ fn run_turn(
   record: fn(Stint),
 ) -> (Micros, ProofOnly<List<Stint>>) {
   claim if succeeds {
-    every gang in turn.gangs { runs(result.1, gang) }
+    every gang in turn.gangs { history.runs(result.1, gang) }
+  }
+
+  claim if succeeds {
+    from <= result.0 <= from + machine.quantum
+      and are_stints_of(result.1, turn.gangs, from, result.0)
   }
 
   var end = from
   spec var stints = List<Stint>()
   for at, gang in turn.gangs {
-    invariant stints.size == at and every i, stint in stints {
-      stint.job == turn.gangs[i].job and stint.cores == turn.gangs[i].cores
-    }
+    invariant from <= end <= from + machine.quantum
+      and are_stints_of(stints, turn.gangs[..at], from, end)
 
     edit job = progress[gang.job]
 
@@ -119,5 +138,26 @@ fn run_turn(
 spec fn are_to_come(arrivals: Deque<Size>, matrix: Matrix) -> Bool {
   every at, job in arrivals {
     not has_job(matrix.rows, job) and every earlier in 0..at { arrivals[earlier] != job }
+  }
+}
+
+// Says that each job in the matrix has arrived, and has a core for each of its threads.
+spec fn have_arrived(matrix: Matrix, jobs: [Job], now: Int) -> Bool {
+  every row in matrix.rows {
+    every gang in row.gangs {
+      gang.job < jobs.size
+        and jobs[gang.job].arrival <= now
+        and gang.cores.count_ones() == jobs[gang.job].threads
+    }
+  }
+}
+
+// Says that each gang has one stint, on its own cores and between these times.
+spec fn are_stints_of(stints: [Stint], gangs: [Gang], from: Int, until: Int) -> Bool {
+  stints.size == gangs.size and every at in 0..gangs.size {
+    stints[at].job == gangs[at].job
+      and stints[at].cores == gangs[at].cores
+      and stints[at].from == from
+      and stints[at].until <= until
   }
 }

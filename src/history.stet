@@ -2,12 +2,15 @@
 // read it, so the program doesn't keep it.
 part proofs/history
 
+import ./jobs { Job }
 import ./ledger { Stint }
+import ./machine { Machine }
+import ./masks { are_apart, is_within }
 import ./matrix { is_in_line_by, moves_nobody_back }
 import ./row { Gang, Row }
 
 // `line` has the rows of the matrix as the turn began, and `stints` has what was recorded in it.
-pub spec data Turn { line: Deque<Row>, stints: List<Stint> }
+pub spec data Turn { from: Int, until: Int, line: Deque<Row>, stints: List<Stint> }
 
 // Says that the job ran in this turn, on all of its cores.
 pub spec fn runs(stints: [Stint], gang: Gang) -> Bool {
@@ -26,4 +29,32 @@ pub spec fn is_fair(turns: [Turn]) -> Bool {
 
 spec fn runs_between(turns: [Turn], gang: Gang, first: Int, last: Int) -> Bool {
   any at, turn in turns { first <= at <= last and runs(turn.stints, gang) }
+}
+
+// Says that a job's threads start and stop together. If it runs in a turn, then it has arrived, and
+// has one stint there, on as many of the machine's cores as it has threads.
+pub spec fn runs_jobs_whole(turn: Turn, machine: Machine, jobs: [Job]) -> Bool {
+  every at, stint in turn.stints {
+    stint.job < jobs.size
+      and jobs[stint.job].arrival <= stint.from
+      and stint.cores.count_ones() == jobs[stint.job].threads
+      and is_within(stint.cores, masks.first(machine.cores))
+      and every earlier in 0..at { turn.stints[earlier].job != stint.job }
+  }
+}
+
+// Says that no core serves two threads at once: the turns follow one another, and the stints of a
+// turn are inside it, and on different cores.
+pub spec fn shares_no_core(turns: [Turn]) -> Bool {
+  every at, turn in turns {
+    keeps_stints_apart(turn) and every earlier in 0..at { turns[earlier].until <= turn.from }
+  }
+}
+
+pub spec fn keeps_stints_apart(turn: Turn) -> Bool {
+  every at, stint in turn.stints {
+    stint.from == turn.from
+      and stint.until <= turn.until
+      and every earlier in 0..at { are_apart(stint.cores, turn.stints[earlier].cores) }
+  }
 }
