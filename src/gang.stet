@@ -5,9 +5,9 @@
 import ./history { Turn }
 import ./jobs { Job, in_arrival_order }
 import ./ledger { Stint }
-import ./machine { Machine, Micros, on_the_clock }
+import ./machine { Machine, Micros, end_of_time, on_the_clock }
 import ./masks
-import ./matrix { Matrix, has_gang, has_job, is_in_line_by, moves_nobody_back }
+import ./matrix { Matrix, adds_nobody, has_job, is_in_line_by, moves_nobody_back }
 import ./row { Gang, Row }
 
 type Progress { left: Micros, stopped_at: Micros? = none }
@@ -23,9 +23,11 @@ pub fn simulate<E>(
 ) -> ignorable ProofOnly<List<Turn>> {
   claim if succeeds { history.is_fair(result) }
   claim if succeeds { history.shares_no_core(result) }
+  claim if succeeds { history.lines_up_every_job(result, jobs) }
+  claim if succeeds { history.finishes_every_job(result, jobs) }
   claim if succeeds {
     every turn in result {
-      history.runs_jobs_whole(turn, machine, jobs) and turn.until <= turn.from + machine.quantum
+      history.runs_jobs_whole(turn, machine, jobs) and history.fits_the_quantum(turn, machine)
     }
   }
 
@@ -33,63 +35,122 @@ pub fn simulate<E>(
   var progress = jobs.map(job => Progress { left: job.time_alone() })
   var arrivals = Deque.of(in_arrival_order(jobs))
   spec var turns = List<Turn>()
+  proof history.starts_right(machine, jobs, matrix.rows)
   loop {
-    invariant are_to_come(arrivals, matrix)
     invariant matrix.all_cores == masks.first(machine.cores) and have_arrived(matrix, jobs, now)
-    invariant history.is_fair_so_far(turns, matrix.rows)
-    invariant history.shares_no_core(turns) and every past in turns { past.until <= now }
-    invariant every past in turns {
-      history.runs_jobs_whole(past, machine, jobs) and past.until <= past.from + machine.quantum
-    }
+    invariant are_to_come(arrivals, matrix, jobs) and is_none_lost(matrix, arrivals, progress)
+    invariant is_progress_of(progress, turns, jobs)
+    invariant history.is_right_so_far(turns, machine, jobs, matrix.rows, now)
+    decreases end_of_time - now
 
+    spec (waiting, last_end) = (matrix.rows, now)
     if matrix.rows.is_empty() {
+      proof history.ends_right(turns, machine, jobs, matrix.rows, now)
       next = arrivals.first() else return proof_only(turns)
       now = max(now, jobs[next].arrival)
     }
 
-    spec waiting = matrix.rows
     admit(edit matrix, edit arrivals, jobs, now)
+    prove is_none_lost(matrix, arrivals, progress)
     watch(now, matrix)
-    matrix.line_up(edit turn)
-    (end, stints) = run_turn(machine, turn, now, edit progress, record)
-    spec taken = Turn { from: now, until: end, line: matrix.rows, stints }
-    prove history.keeps_stints_apart(taken) and history.runs_jobs_whole(taken, machine, jobs)
-    matrix.rotate()
-    prove every ahead in 1..taken.line.size { matrix.rows[ahead - 1] == taken.line[ahead] }
-    retire_finished(edit matrix, turn, progress)
-    now = end
-    proof history.stays_fair(turns, waiting, taken, matrix.rows)
+    (end, taken) = take_turn(machine, edit matrix, edit turn, now, edit progress, record)
+    prove history.has_those_waiting(taken, turns, jobs)
+    prove history.runs_jobs_whole(taken, machine, jobs)
+    proof history.stays_right(turns, machine, jobs, waiting, last_end, taken, matrix.rows)
     spec turns = turns + [taken]
+    now = end
   }
 }
 
 // Places the jobs that have arrived by now.
 fn admit(edit matrix: Matrix, edit arrivals: Deque<Size>, jobs: [Job], now: Micros) {
-  proved require are_to_come(arrivals, matrix), have_arrived(matrix, jobs, now)
-  claim are_to_come(arrivals, matrix) and have_arrived(matrix, jobs, now)
+  proved require are_to_come(arrivals, matrix, jobs), have_arrived(matrix, jobs, now)
+  claim are_to_come(arrivals, matrix, jobs) and have_arrived(matrix, jobs, now)
+  claim every job in arrivals { jobs[job].arrival > now }
+  claim every job in 0..jobs.size {
+    is_known(job, matrix, arrivals) == is_known(job, old matrix, old arrivals)
+  }
+
   claim matrix.all_cores == old matrix.all_cores
   claim moves_nobody_back(old matrix.rows, matrix.rows)
 
   while arrivals.first() is some(job) and jobs[job].arrival <= now {
-    invariant are_to_come(arrivals, matrix) and have_arrived(matrix, jobs, now)
+    invariant are_to_come(arrivals, matrix, jobs) and have_arrived(matrix, jobs, now)
+    invariant every other in 0..jobs.size {
+      is_known(other, matrix, arrivals) == is_known(other, old matrix, old arrivals)
+    }
+
     invariant moves_nobody_back(old matrix.rows, matrix.rows)
 
     matrix.place(job, jobs[job].threads)
     spec before = arrivals
     arrivals.pop_front()
     prove every at, later in arrivals { later == before[at + 1] }
+    prove every at in 1..before.size { before[at] == arrivals[at - 1] }
   }
+}
+
+// Runs the first row and whoever fills its holes, and then moves the line on. Returns when the turn
+// ends, and what happened in it.
+fn take_turn(
+  machine: Machine,
+  edit matrix: Matrix,
+  edit turn: Row,
+  now: Micros,
+  edit progress: [Progress],
+  record: fn(Stint),
+) -> (Micros, ProofOnly<Turn>) {
+  proved require have_work_left(matrix, progress)
+  claim if succeeds {
+    result.1.from == now
+      and result.1.until == result.0
+      and identical(result.1.line, old matrix.rows)
+  }
+
+  claim if succeeds {
+    history.fits_the_quantum(result.1, machine) and history.keeps_stints_apart(result.1)
+  }
+
+  claim if succeeds { history.moves_up(result.1, matrix.rows) }
+  claim if succeeds { history.runs_from_the_line(result.1) }
+  claim if succeeds { has_run(result.1.stints, old progress, progress) }
+  claim if succeeds { keeps_the_unfinished(old matrix, matrix, progress) }
+  claim if succeeds {
+    every job, each in progress {
+      has_job(old matrix.rows, job) or each.left == (old progress)[job].left
+    }
+  }
+
+  matrix.line_up(edit turn)
+  prove matrix.rows[0].gangs.size > 0 and turn.gangs.has(matrix.rows[0].gangs[0])
+  (end, stints) = run_turn(machine, turn, now, edit progress, record)
+  spec taken = Turn { from: now, until: end, line: matrix.rows, stints }
+  matrix.rotate()
+  prove every ahead in 1..taken.line.size { matrix.rows[ahead - 1] == taken.line[ahead] }
+  retire_finished(edit matrix, turn, progress)
+  prove adds_nobody(taken.line, matrix.rows)
+  prove every row in taken.line {
+    every gang in row.gangs {
+      has_job(matrix.rows, gang.job) == (progress[gang.job].left > 0)
+    }
+  }
+
+  (end, proof_only(taken))
 }
 
 fn retire_finished(edit matrix: Matrix, turn: Row, progress: [Progress]) {
   claim matrix.all_cores == old matrix.all_cores
   claim every at, row in old matrix.rows {
-    every gang in row.gangs { turn.gangs.has(gang) or is_in_line_by(matrix.rows, gang, at) }
+    every gang in row.gangs {
+      turn.gangs.has(gang) and progress[gang.job].left == 0 or is_in_line_by(matrix.rows, gang, at)
+    }
   }
 
-  claim every row in matrix.rows {
-    every gang in row.gangs { has_gang(old matrix.rows, gang) }
+  claim every gang in turn.gangs {
+    progress[gang.job].left > 0 or not has_job(matrix.rows, gang.job)
   }
+
+  claim adds_nobody(old matrix.rows, matrix.rows)
 
   for gang in turn.gangs {
     if progress[gang.job].left == 0 { matrix.remove(gang) }
@@ -104,6 +165,18 @@ fn run_turn(
   edit progress: [Progress],
   record: fn(Stint),
 ) -> (Micros, ProofOnly<List<Stint>>) {
+  proved require every gang in turn.gangs { gang.job < progress.size }
+  claim if succeeds { has_run(result.1, old progress, progress) }
+  claim if succeeds {
+    every job, each in progress {
+      each.left == (old progress)[job].left or any gang in turn.gangs { gang.job == job }
+    }
+  }
+
+  claim if succeeds and turn.gangs.size > 0 and (old progress)[turn.gangs[0].job].left > 0 {
+    from < result.0
+  }
+
   claim if succeeds {
     every gang in turn.gangs { history.runs(result.1, gang) }
   }
@@ -118,6 +191,12 @@ fn run_turn(
   for at, gang in turn.gangs {
     invariant from <= end <= from + machine.quantum
       and are_stints_of(stints, turn.gangs[..at], from, end)
+    invariant has_run(stints, old progress, progress)
+    invariant every number, each in progress {
+      each.left == (old progress)[number].left or any i in 0..at { turn.gangs[i].job == number }
+    }
+
+    invariant if at > 0 and (old progress)[turn.gangs[0].job].left > 0 { from < end }
 
     edit job = progress[gang.job]
 
@@ -134,11 +213,51 @@ fn run_turn(
   (end, proof_only(stints))
 }
 
-// Says that none of these jobs is listed twice, or is in the matrix already.
-spec fn are_to_come(arrivals: Deque<Size>, matrix: Matrix) -> Bool {
-  every at, job in arrivals {
-    not has_job(matrix.rows, job) and every earlier in 0..at { arrivals[earlier] != job }
+// Says that these jobs are in order of arrival, and that none is listed twice or is in the matrix.
+spec fn are_to_come(arrivals: Deque<Size>, matrix: Matrix, jobs: [Job]) -> Bool {
+  (every job in arrivals { job < jobs.size and not has_job(matrix.rows, job) })
+    and every at, job in arrivals {
+      every earlier in 0..at {
+        arrivals[earlier] != job and jobs[arrivals[earlier]].arrival <= jobs[job].arrival
+      }
+    }
+}
+
+spec fn is_known(job: Int, matrix: Matrix, arrivals: Deque<Size>) -> Bool {
+  has_job(matrix.rows, job) or any later in arrivals { later == job }
+}
+
+// Says that a job has work left just if it's in the matrix, or is still to come.
+spec fn is_none_lost(matrix: Matrix, arrivals: Deque<Size>, progress: [Progress]) -> Bool {
+  every job, each in progress { (each.left > 0) == is_known(job, matrix, arrivals) }
+}
+
+spec fn have_work_left(matrix: Matrix, progress: [Progress]) -> Bool {
+  every row in matrix.rows {
+    every gang in row.gangs { gang.job < progress.size and progress[gang.job].left > 0 }
   }
+}
+
+spec fn is_progress_of(progress: [Progress], turns: [Turn], jobs: [Job]) -> Bool {
+  progress.size == jobs.size and every number, job in jobs {
+    history.time_run(turns, number) + progress[number].left == history.time_needed(job)
+  }
+}
+
+// Says that each job has as much less to do as it ran in these stints.
+spec fn has_run(stints: [Stint], before: [Progress], after: [Progress]) -> Bool {
+  after.size == before.size and every job in 0..after.size {
+    after[job].left == before[job].left - history.time_in(stints, job)
+  }
+}
+
+// Says that the matrix has lost the jobs that have finished, and gained none.
+spec fn keeps_the_unfinished(before: Matrix, after: Matrix, progress: [Progress]) -> Bool {
+  after.all_cores == before.all_cores
+    and adds_nobody(before.rows, after.rows)
+    and every job, each in progress {
+      has_job(after.rows, job) == (has_job(before.rows, job) and each.left > 0)
+    }
 }
 
 // Says that each job in the matrix has arrived, and has a core for each of its threads.

@@ -6,7 +6,7 @@ import ./jobs { Job }
 import ./ledger { Stint }
 import ./machine { Machine }
 import ./masks { are_apart, is_within }
-import ./matrix { is_in_line_by, moves_nobody_back }
+import ./matrix { has_job, is_in_line_by, moves_nobody_back }
 import ./row { Gang, Row }
 
 // `line` has the rows of the matrix as the turn began, and `stints` has what was recorded in it.
@@ -57,4 +57,37 @@ pub spec fn keeps_stints_apart(turn: Turn) -> Bool {
       and stint.until <= turn.until
       and every earlier in 0..at { are_apart(stint.cores, turn.stints[earlier].cores) }
   }
+}
+
+// Says that every job ran for exactly as long as its slowest thread needs.
+pub spec fn finishes_every_job(turns: [Turn], jobs: [Job]) -> Bool {
+  every number, job in jobs { time_run(turns, number) == time_needed(job) }
+}
+
+// Says that a job is in the line at every turn from its arrival to its finish, and at no other.
+pub spec fn lines_up_every_job(turns: [Turn], jobs: [Job]) -> Bool {
+  every at, turn in turns { has_those_waiting(turn, turns[..at], jobs) }
+}
+
+pub spec fn has_those_waiting(turn: Turn, earlier: [Turn], jobs: [Job]) -> Bool {
+  every number, job in jobs {
+    has_job(turn.line, number)
+      == (job.arrival <= turn.from and time_run(earlier, number) < time_needed(job))
+  }
+}
+
+// Every turn takes some time and the clock has an end, so a run can't go on forever.
+pub spec fn fits_the_quantum(turn: Turn, machine: Machine) -> Bool {
+  turn.from < turn.until <= turn.from + machine.quantum
+}
+
+pub spec fn time_needed(job: Job) -> Int { job.barriers * job.slowest }
+
+// Returns how long the job has run, not counting switches.
+pub spec fn time_run(turns: [Turn], job: Int) -> Int {
+  turns.sum(turn => time_in(turn.stints, job))
+}
+
+pub spec fn time_in(stints: [Stint], job: Int) -> Int {
+  stints.sum(stint => if stint.job == job { stint.until - stint.starts } else { 0 })
 }

@@ -125,8 +125,12 @@ pub fn Matrix.rotate(edit self) {
   claim @rows.size == old @rows.size and @all_cores == old @all_cores
   claim every at in 1..@rows.size { @rows[at - 1] == (old @rows)[at] }
   claim @rows[@rows.size - 1] == (old @rows)[0]
+  claim adds_nobody(old @rows, @rows) and adds_nobody(@rows, old @rows)
 
   @rows.push_back(@rows.remove(0))
+  prove every at, row in old @rows {
+    row == @rows[if at == 0 { @rows.size - 1 } else { at - 1 }]
+  }
 }
 
 // Takes out a job that has finished. Its row is dropped if that leaves it empty, and is otherwise
@@ -134,10 +138,7 @@ pub fn Matrix.rotate(edit self) {
 pub fn Matrix.remove(edit self, finished: Gang) {
   claim not has_job(@rows, finished.job)
   claim @all_cores == old @all_cores
-  claim every row in @rows {
-    every gang in row.gangs { has_gang(old @rows, gang) }
-  }
-
+  claim adds_nobody(old @rows, @rows)
   claim every at, row in old @rows {
     every gang in row.gangs { gang == finished or is_in_line_by(@rows, gang, at) }
   }
@@ -181,10 +182,7 @@ fn merge(edit rows: Deque<Row>, shrunk: Size) {
   proved require none_could_merge_but(rows, shrunk)
   claim has_each_job_once(rows) and every row in rows { row.gangs.size > 0 }
   claim none_could_merge(rows)
-  claim every row in rows {
-    every gang in row.gangs { has_gang(old rows, gang) }
-  }
-
+  claim adds_nobody(old rows, rows)
   claim moves_nobody_back(old rows, rows)
 
   for partner in 0..rows.size {
@@ -218,7 +216,13 @@ pub spec fn moves_nobody_back(before: Deque<Row>, after: Deque<Row>) -> Bool {
   }
 }
 
-pub spec fn has_gang(rows: Deque<Row>, gang: Gang) -> Bool {
+pub spec fn adds_nobody(before: Deque<Row>, after: Deque<Row>) -> Bool {
+  every row in after {
+    every gang in row.gangs { has_gang(before, gang) }
+  }
+}
+
+spec fn has_gang(rows: Deque<Row>, gang: Gang) -> Bool {
   any row in rows { row.gangs.has(gang) }
 }
 
