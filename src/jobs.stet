@@ -31,7 +31,13 @@ pub fn Job.time_alone(self) -> Micros { @barriers * @slowest }
 
 // Returns all that the job computes, added up over its threads.
 pub fn Job.total_work(self) -> Int {
-  @barriers * List.filled_by(@threads, thread => @work(thread)).sum(work => Int(work))
+  claim never panics
+  claim result <= @threads * @barriers * @slowest
+
+  per_barrier = List.filled_by(@threads, thread => @work(thread)).sum(work => Int(work))
+  prove 0 <= per_barrier <= @threads * @slowest and @barriers * @slowest <= end_of_time
+  prove @barriers * per_barrier <= @threads * (@barriers * @slowest) <= @threads * end_of_time
+  @barriers * per_barrier
 }
 
 // Returns the jobs' positions, by arrival. Those that arrive together stay in the order given.

@@ -7,7 +7,7 @@ import ./masks { CoreCount, Mask }
 // A stretch of time for which a job held some cores. They were switching to its threads until
 // `starts`, and were then running them.
 pub data Stint { job: Size, cores: Mask, from: Micros, starts: Micros, until: Micros }
-  where from <= starts <= until
+  where cores != 0, from <= starts <= until
 
 // Microseconds, added up over cores.
 pub type CoreTime = Int where it >= 0
@@ -27,6 +27,10 @@ pub type Outcome {
   claim @useful + @spinning + @switching + @idle == @cores * @elapsed
   claim @useful == @jobs.sum(job => job.useful) and @spinning == @jobs.sum(job => job.spinning)
 
+  // The run ends just as its last job finishes.
+  claim every job in @jobs { job.finish <= @elapsed }
+  claim @elapsed == 0 or any job in @jobs { job.finish == @elapsed }
+
 type Account { running: CoreTime = 0, finish: Micros = 0 }
 
 // Each core's time is booked in order, as far as its entry in `booked_until`.
@@ -39,13 +43,49 @@ pub type Ledger {
   claim 1 <= @booked_until.size <= masks.max_cores
   claim @accounts.sum(account => account.running) + @switching + @idle == @booked_until.sum()
 
+  // The cores are booked as far as the latest finish, and no further.
+  claim every account in @accounts {
+    any until in @booked_until { account.finish <= until }
+  }
+  claim every until in @booked_until {
+    until == 0 or any account in @accounts { until <= account.finish }
+  }
+
 pub fn Ledger.new(cores: CoreCount, job_count: Size) -> Ledger {
+  claim result.cores() == cores and result.switching == 0
+  claim result.accounts.size == job_count
+    and every account in result.accounts { account == Account {} }
+
   Ledger { booked_until: List.filled(cores, 0), accounts: List.filled(job_count, Account {}) }
 }
 
+pub spec fn Ledger.cores(self) -> Int { @booked_until.size }
+
 // Any gap since a core's last stint was idle.
 pub fn Ledger.book(edit self, stint: Stint) {
+  claim @cores() == old @cores() and @accounts.size == old @accounts.size
+  claim @switching == old @switching + stint.cores.count_ones() * (stint.starts - stint.from)
+  claim every job, account in @accounts {
+    was = (old @accounts)[job]
+    if job == stint.job {
+      account.running == was.running + stint.cores.count_ones() * (stint.until - stint.starts)
+        and account.finish == max(was.finish, stint.until)
+    } else {
+      account == was
+    }
+  }
+
+  spec var booked = 0
   masks.each_core(stint.cores, core => {
+    invariant @switching == old @switching + booked * (stint.starts - stint.from)
+    invariant @accounts.size == old @accounts.size and every job, account in @accounts {
+      account.finish == (old @accounts)[job].finish
+        and account.running
+          == (old @accounts)[job].running
+            + if job == stint.job { booked * (stint.until - stint.starts) } else { 0 }
+    }
+
+    spec booked += 1
     if stint.from < @booked_until[core] { panic("a core was given two threads at once") }
     @idle += stint.from - @booked_until[core]
     @switching += stint.starts - stint.from
@@ -53,6 +93,7 @@ pub fn Ledger.book(edit self, stint: Stint) {
     @booked_until[core] = stint.until
   })
 
+  prove booked == stint.cores.count_ones()
   @accounts[stint.job].finish = max(@accounts[stint.job].finish, stint.until)
 }
 
@@ -60,6 +101,13 @@ pub fn Ledger.book(edit self, stint: Stint) {
 // job ran beyond its work was spinning.
 pub fn Ledger.close(self, jobs: [Job]) -> Outcome {
   require jobs.size == @accounts.size
+  claim result.cores == @cores() and result.jobs.size == jobs.size
+  claim result.switching == @switching
+  claim every at, job in result.jobs {
+    job.finish == @accounts[at].finish
+      and job.useful == jobs[at].total_work()
+      and job.useful + job.spinning == @accounts[at].running
+  }
 
   var outcomes = List<JobOutcome>()
   for at, account in @accounts {

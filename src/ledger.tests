@@ -18,6 +18,15 @@ test "all of the machine's time is useful, spinning, switching or idle" {
   expect (outcome.useful, outcome.spinning, outcome.switching, outcome.idle) == (12, 5, 4, 39)
 }
 
+test "the run lasts until the latest finish, whichever job and core have it" {
+  var ledger = Ledger.new(64, 2)
+  ledger.book(Stint { job: 1, cores: 0b11 << 62, from: 0, starts: 1, until: 30 })
+  ledger.book(Stint { job: 0, cores: 0b11, from: 0, starts: 1, until: 9 })
+
+  outcome = ledger.close([pair(), pair()])
+  expect (outcome.cores, outcome.elapsed, outcome.idle) == (64, 30, 60 * 30 + 2 * 21)
+}
+
 test "a core can't be booked twice" {
   sim.allow_panics(1)
   expect tasks.isolated(() => {

@@ -55,6 +55,10 @@ fn print(text: Str) {
 }
 
 fn gang_outcome(machine: Machine, given: [Job], draws_matrix: Bool) -> Outcome {
+  claim if succeeds {
+    result.cores == machine.cores and result.jobs.size == given.size
+  }
+
   var ledger = Ledger.new(machine.cores, given.size), changes_drawn = 0
   gang.simulate(
     machine,
@@ -70,6 +74,10 @@ fn gang_outcome(machine: Machine, given: [Job], draws_matrix: Bool) -> Outcome {
 }
 
 fn independent_outcome(machine: Machine, given: [Job]) -> Outcome {
+  claim if succeeds {
+    result.cores == machine.cores and result.jobs.size == given.size
+  }
+
   var ledger = Ledger.new(machine.cores, given.size)
   independent.simulate(machine, given, stint => ledger.book(stint))
   ledger.close(given)

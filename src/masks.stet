@@ -31,7 +31,11 @@ pub proof fn tests_agree_with_each_core(a: Mask, b: Mask) {
 // Visits the cores from the lowest to the highest.
 pub inline fn each_core(mask: Mask, visit: fn(Core)) {
   var rest = mask
+  spec var visited = 0
   while rest != 0 {
+    invariant visited + rest.count_ones() == mask.count_ones()
+
+    spec visited += 1
     visit(rest.trailing_zeros())
     rest &= rest - 1  // This clears the lowest bit that's set.
   }

@@ -6,6 +6,9 @@ import ./ledger { CoreTime, Outcome }
 import ./machine { Machine, Micros }
 
 pub fn report(machine: Machine, jobs: [Job], gang: Outcome, independent: Outcome) -> Text {
+  proved require gang.cores == machine.cores, independent.cores == machine.cores
+  proved require gang.jobs.size == jobs.size, independent.jobs.size == jobs.size
+
   [
     heading(machine, jobs.size),
     job_table(jobs, gang, independent),
