@@ -7,8 +7,10 @@ import ./jobs { Job, in_arrival_order }
 import ./ledger { Stint }
 import ./machine { Machine, Micros, end_of_time, on_the_clock }
 import ./masks
-import ./matrix { Matrix, adds_nobody, has_job, is_in_line_by, moves_nobody_back }
-import ./row { Gang, Row }
+import ./matrix {
+  Matrix, adds_nobody, has_job, is_in_line_by, moves_nobody_back, no_job_runs_twice,
+}
+import ./row { Gang, Row, clash_is_with_a_gang }
 
 type Progress { left: Micros, stopped_at: Micros? = none }
 
@@ -26,6 +28,10 @@ pub fn simulate<E>(
   claim if succeeds { history.lines_up_every_job(result, jobs) }
   claim if succeeds { history.finishes_every_job(result, jobs) }
   claim if succeeds {
+    every turn in result { history.fills_its_holes(turn) }
+  }
+
+  claim if succeeds {
     every turn in result {
       history.runs_jobs_whole(turn, machine, jobs) and history.fits_the_quantum(turn, machine)
     }
@@ -40,6 +46,7 @@ pub fn simulate<E>(
     invariant matrix.all_cores == masks.first(machine.cores) and have_arrived(matrix, jobs, now)
     invariant are_to_come(arrivals, matrix, jobs) and is_none_lost(matrix, arrivals, progress)
     invariant is_progress_of(progress, turns, jobs)
+    invariant every past in turns { history.fills_its_holes(past) }
     invariant history.is_right_so_far(turns, machine, jobs, matrix.rows, now)
     decreases end_of_time - now
 
@@ -112,7 +119,10 @@ fn take_turn(
   }
 
   claim if succeeds { history.moves_up(result.1, matrix.rows) }
-  claim if succeeds { history.runs_from_the_line(result.1) }
+  claim if succeeds {
+    history.runs_from_the_line(result.1) and history.fills_its_holes(result.1)
+  }
+
   claim if succeeds { has_run(result.1.stints, old progress, progress) }
   claim if succeeds { keeps_the_unfinished(old matrix, matrix, progress) }
   claim if succeeds {
@@ -122,9 +132,19 @@ fn take_turn(
   }
 
   matrix.line_up(edit turn)
+  proof no_job_runs_twice(matrix, turn)
   prove matrix.rows[0].gangs.size > 0 and turn.gangs.has(matrix.rows[0].gangs[0])
   (end, stints) = run_turn(machine, turn, now, edit progress, record)
   spec taken = Turn { from: now, until: end, line: matrix.rows, stints }
+  prove every row in taken.line {
+    every gang in row.gangs {
+      any other in turn.gangs { not masks.are_apart(gang.cores, other.cores) }
+    }
+  } by {
+    clash_is_with_a_gang(turn, gang.cores)
+  }
+
+  prove history.fills_its_holes(taken) and history.runs_from_the_line(taken)
   matrix.rotate()
   prove every ahead in 1..taken.line.size { matrix.rows[ahead - 1] == taken.line[ahead] }
   retire_finished(edit matrix, turn, progress)

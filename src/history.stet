@@ -76,6 +76,16 @@ pub spec fn has_those_waiting(turn: Turn, earlier: [Turn], jobs: [Job]) -> Bool 
   }
 }
 
+// Says that no waiting job would have fitted in the turn's holes, since each job in the line has a
+// core that was in use.
+pub spec fn fills_its_holes(turn: Turn) -> Bool {
+  every row in turn.line {
+    every gang in row.gangs {
+      any stint in turn.stints { not are_apart(gang.cores, stint.cores) }
+    }
+  }
+}
+
 // Every turn takes some time and the clock has an end, so a run can't go on forever.
 pub spec fn fits_the_quantum(turn: Turn, machine: Machine) -> Bool {
   turn.from < turn.until <= turn.from + machine.quantum

@@ -115,7 +115,10 @@ pub fn Matrix.line_up(self, edit turn: Row) {
     }
 
     if (@all_cores & ~turn.used).count_ones() < @narrowest { return }
+    spec used_before = turn.used
     if not is_within(@rows[at].used, turn.used) { turn.fill_from(@rows[at]) }
+    prove is_within(used_before, turn.used)
+    prove every gang in @rows[at].gangs { not are_apart(gang.cores, turn.used) }
   }
 }
 

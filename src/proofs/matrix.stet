@@ -1,5 +1,25 @@
-// The lemmas that show that no two rows of the matrix could merge.
+// The lemmas that show that no job runs twice in a turn, and that no two rows could merge.
 part of matrix
+
+// A job has one set of cores, which would clash with itself.
+pub proof fn no_job_runs_twice(matrix: Matrix, turn: Row) {
+  require every gang in turn.gangs { has_gang(matrix.rows, gang) }
+  claim every at, gang in turn.gangs {
+    every earlier in 0..at { turn.gangs[earlier].job != gang.job }
+  }
+
+  prove every at, gang in turn.gangs {
+    every earlier in 0..at { turn.gangs[earlier].job != gang.job }
+  } by {
+    prove turn.gangs[earlier].cores != gang.cores
+    job_has_one_gang(matrix.rows, turn.gangs[earlier], gang)
+  }
+}
+
+proof fn job_has_one_gang(rows: Deque<Row>, a: Gang, b: Gang) {
+  require has_each_job_once(rows), has_gang(rows, a), has_gang(rows, b)
+  claim if a.job == b.job { a.cores == b.cores }
+}
 
 // A job that's too wide for a row's hole has some of that row's cores.
 proof fn clashes_if_too_wide(cores: Mask, all_cores: Mask, used: Mask) {
