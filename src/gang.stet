@@ -23,6 +23,7 @@ pub fn simulate<E>(
   watch: fn(Micros, Matrix) fails E,
   record: fn(Stint),
 ) -> ignorable ProofOnly<List<Turn>> {
+  claim if succeeds { has_recorded_turns(result) }
   claim if succeeds { history.is_fair(result) }
   claim if succeeds { history.shares_no_core(result) }
   claim if succeeds { history.lines_up_every_job(result, jobs) }
@@ -46,6 +47,7 @@ pub fn simulate<E>(
     invariant matrix.all_cores == masks.first(machine.cores) and have_arrived(matrix, jobs, now)
     invariant are_to_come(arrivals, matrix, jobs) and is_none_lost(matrix, arrivals, progress)
     invariant is_progress_of(progress, turns, jobs)
+    invariant has_recorded_turns(turns)
     invariant every past in turns { history.fills_its_holes(past) }
     invariant history.is_right_so_far(turns, machine, jobs, matrix.rows, now)
     decreases end_of_time - now
@@ -123,6 +125,7 @@ fn take_turn(
     history.runs_from_the_line(result.1) and history.fills_its_holes(result.1)
   }
 
+  claim if succeeds { has_recorded(result.1.stints) }
   claim if succeeds { has_run(result.1.stints, old progress, progress) }
   claim if succeeds { keeps_the_unfinished(old matrix, matrix, progress) }
   claim if succeeds {
@@ -186,6 +189,7 @@ fn run_turn(
   record: fn(Stint),
 ) -> (Micros, ProofOnly<List<Stint>>) {
   proved require every gang in turn.gangs { gang.job < progress.size }
+  claim if succeeds { has_recorded(result.1) }
   claim if succeeds { has_run(result.1, old progress, progress) }
   claim if succeeds {
     every job, each in progress {
@@ -211,6 +215,7 @@ fn run_turn(
   for at, gang in turn.gangs {
     invariant from <= end <= from + machine.quantum
       and are_stints_of(stints, turn.gangs[..at], from, end)
+    invariant has_recorded(stints)
     invariant has_run(stints, old progress, progress)
     invariant every number, each in progress {
       each.left == (old progress)[number].left or any i in 0..at { turn.gangs[i].job == number }
@@ -224,13 +229,28 @@ fn run_turn(
     starts = if job.stopped_at == from { from } else { on_the_clock(from + machine.switch) }
     until = on_the_clock(min(starts + job.left, from + machine.quantum))
     stint = Stint { job: gang.job, cores: gang.cores, from, starts, until }
-    record(stint)
+    record_stint(stint, record)
     spec stints = stints + [stint]
     job = Progress { left: job.left - (until - starts), stopped_at: until }
     end = max(end, until)
   }
 
   (end, proof_only(stints))
+}
+
+// A claim can't name a callback's calls, so they all go through here.
+inline fn record_stint(stint: Stint, record: fn(Stint)) { record(stint) }
+
+// Says that these stints have been recorded, and no more.
+spec fn has_recorded(stints: [Stint]) -> Bool {
+  record_stint.calls.size == stints.size and every stint in stints { record_stint(stint) called }
+}
+
+// Says the same of all the stints of these turns.
+spec fn has_recorded_turns(turns: [Turn]) -> Bool {
+  record_stint.calls.size == turns.sum(turn => turn.stints.size) and every turn in turns {
+    every stint in turn.stints { record_stint(stint) called }
+  }
 }
 
 // Says that these jobs are in order of arrival, and that none is listed twice or is in the matrix.
