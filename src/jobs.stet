@@ -32,7 +32,8 @@ pub fn Job.time_alone(self) -> Micros { @barriers * @slowest }
 // Returns all that the job computes, added up over its threads.
 pub fn Job.total_work(self) -> Int {
   claim never panics
-  claim result <= @threads * @barriers * @slowest
+  claim result == @barriers * range_list(0, @threads).sum(thread => @work(thread))
+  claim @threads * @barriers * @fastest <= result <= @threads * @barriers * @slowest
 
   per_barrier = List.filled_by(@threads, thread => @work(thread)).sum(work => Int(work))
   prove 0 <= per_barrier <= @threads * @slowest and @barriers * @slowest <= end_of_time
