@@ -1,4 +1,5 @@
 import random
+import ./audit { audited, full_size_world }
 import ./ledger { Ledger, Outcome }
 import ./machine { OutOfTime, end_of_time }
 import ./model { Model, World, crowded_world, long_world, random_world, season_world }
@@ -138,6 +139,20 @@ test "it agrees with the model when dozens of jobs share a machine of any size" 
 test "it agrees with the model on the sample, with turns of their real length" {
   set_time_limit(120s)
   expect_as_modeled(season_world())
+}
+
+test "at full size, the audit passes, and nobody spins for an absent partner" (seed: u32) {
+  var rng = random.new(seed), stints = List<Stint>()
+  world = full_size_world(edit rng)
+  simulate(world.machine, world.jobs, (_, _) => {}, stint => stints.push(stint))
+  outcome = audited(world, stints)
+
+  // A job spins just as much as it would with the machine to itself, in one endless turn.
+  for at, given in world.jobs {
+    alone = World { machine: Machine { ..world.machine, quantum: end_of_time }, jobs: [given] }
+    expect outcome.jobs[at].spinning == outcome_of(alone).spinning
+    expect given.fastest < given.slowest or outcome.jobs[at].spinning == 0
+  }
 }
 
 test "a crowded world has a deep matrix" {

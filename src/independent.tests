@@ -1,4 +1,5 @@
 import random
+import ./audit { audited, full_size_world }
 import ./ledger { Ledger, Outcome }
 import ./machine { OutOfTime, end_of_time }
 import ./model { Model, World, crowded_world, long_world, random_world, season_world }
@@ -85,4 +86,11 @@ test "it agrees with the model when dozens of jobs share a machine of any size" 
 test "it agrees with the model on the sample, with turns of their real length" {
   set_time_limit(120s)
   expect_as_modeled(season_world())
+}
+
+test "at full size, the audit passes" (seed: u32) {
+  var rng = random.new(seed), stints = List<Stint>()
+  world = full_size_world(edit rng)
+  simulate(world.machine, world.jobs, stint => stints.push(stint))
+  audited(world, stints)
 }

@@ -144,7 +144,7 @@ pub fn Model.assign(edit self, core: Int, job: Int?) {
   }
 }
 
-fn work(job: Job, thread: Int) -> Int {
+pub fn work(job: Job, thread: Int) -> Int {
   if job.threads == 1 { return job.slowest }
   job.fastest + (job.slowest - job.fastest) * thread / (job.threads - 1)
 }
