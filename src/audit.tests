@@ -8,13 +8,14 @@ import ./model { World, work }
 
 const year = 365 * 24 * 3600 * 1_000_000
 
-// Jobs with thousands of barriers, over hundreds of turns. A turn lasts from milliseconds to days,
-// and the first job may not arrive for centuries.
+// Jobs with thousands of barriers, over hundreds of turns. A turn lasts from milliseconds to hours,
+// and the first job may not arrive for centuries. Even if every barrier took two whole rotations,
+// the run would last under 120 years, so it ends before the clock does.
 pub fn full_size_world(edit rng: random.Rng) -> World {
   cores = rng.between(1, 64)
-  unit = [1, 1, 1000, 10_000_000][rng.below(4)]
+  unit = [1, 1, 1000, 1_000_000][rng.below(4)]
   quantum = rng.between(5000 * unit, 50_000 * unit)
-  opening = [0, 900 * year][rng.below(2)]
+  opening = [0, 800 * year][rng.below(2)]
   var jobs = List<Job>()
   for _ in 0..rng.between(2, 12) {
     slowest = rng.between(100 * unit, 2000 * unit)

@@ -1,5 +1,8 @@
 // These tests run the real main on a simulated machine.
+import random
 import server/scenarios { CommandResult, run_command }
+import ./audit { full_size_world }
+import ./model { World, random_world }
 
 // Both need the whole of a two-core machine.
 const two_jobs = "# A comment\npitching 2 0s 4 2ms..4ms\n\nfielding 2 0s 10 1ms\n"
@@ -48,6 +51,57 @@ test "turnaround counts from arrival, and a tie is sooner for neither" with scen
     expect printed.contains("Last finish       6.000000     6.000000\n")
     expect printed.contains("Mean turnaround   1.500000     1.500000\n")
     expect printed.contains("Jobs done sooner         0            0\n")
+  })
+}
+
+// Runs the command on the world's machine and jobs, which it names job0, job1 and so on.
+fn report_on(world: World) -> Text {
+  var input = ""
+  for at, job in world.jobs {
+    work = "{job.fastest}us..{job.slowest}us"
+    input.add("job{at} {job.threads} {job.arrival}us {job.barriers} {work}\n")
+  }
+
+  Machine { cores, quantum, switch } = world.machine
+  result = run_command("-c {cores} -q {quantum}us -s {switch}us", input: input)
+  expect result.exit_code == 0
+  result.stdout
+}
+
+// Returns the times on the line that has this label, in microseconds.
+fn times_of(printed: Str, label: Str) -> List<Int> {
+  line = printed.lines().first_where(each => each.starts_with("{label} ")) else panic("no {label}")
+  line.words().filter(word => word.has('.')).filter_map(word => word.replace(".", "").to_int())
+}
+
+test "the printed times add up to the cores asked for, until the last job's finish" (seed: u32)
+    with scenarios {
+  var rng = random.new(seed)
+  world = if rng.below(2) == 0 { random_world(edit rng) } else { full_size_world(edit rng) }
+  outcomes = [
+    gang_outcome(world.machine, world.jobs, false),
+    independent_outcome(world.machine, world.jobs),
+  ]
+
+  with_tool(() => {
+    printed = report_on(world)
+    job_lines = List.filled_by(world.jobs.size, at => times_of(printed, "job{at}"))
+    expect job_lines.map(times => (times[0], times[1]))
+      == world.jobs.map(job => (Int(job.arrival), job.barriers * job.slowest))
+
+    for column, outcome in outcomes {
+      finishes = job_lines.map(times => times[2 + column])
+      expect finishes == outcome.jobs.map(job => Int(job.finish))
+      expect job_lines.map(times => times[4 + column]) == outcome.jobs.map(job => Int(job.spinning))
+
+      kinds = ["useful", "spinning", "switching", "idle"].map(use => times_of(printed, use)[column])
+      expect kinds == [outcome.useful, outcome.spinning, outcome.switching, outcome.idle]
+
+      last_finish = times_of(printed, "Last finish")[column]
+      expect finishes.max() == last_finish
+      expect kinds.sum() == world.machine.cores * last_finish
+      expect kinds.sum() == times_of(printed, "total")[column]
+    }
   })
 }
 
