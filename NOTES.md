@@ -19,6 +19,8 @@
 6. Every job finishes, having done exactly its work, and none runs before it arrives.
 7. Gang scheduling leaves no easy room unused: no two rows could merge, and no waiting job would fit
    in a turn's holes.
+8. Under gang scheduling, a job is in exactly one row from the first turn after its arrival until it
+   finishes, on cores that the machine has.
 
 ## Other rules
 Input

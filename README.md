@@ -79,18 +79,43 @@ A run's time depends on how many turns there are, and not on how many barriers. 
 turn may try each of them in its holes.
 
 ## What's proved
-- No two jobs share a core in a row of the matrix, or among those chosen for a turn.
-- A job gets as many cores as it has threads, and is only chosen for a turn with all of them.
-- A turn has every job of the row that's first in line, and then every other row moves up one place.
-  No arrival, finish or merge drops a waiting job, or moves it back.
+**The matrix,** after every change to it (src/matrix.stet and src/row.stet):
+- A job is in one row only, on cores that the machine has. No two jobs of a row share a core.
+- No row is empty, and no two rows could merge.
+- A job that's taken out is gone. No arrival, finish or merge drops another job, or moves it back.
+
+**A whole run of gang scheduling,** by the loop that the command runs (src/gang.stet, with the rules
+in src/history.stet):
+- A job that runs in a turn has arrived, and its threads start and stop together, on a core each.
+- No core serves two threads at once.
+- A job is in the matrix at every turn that begins between its arrival and its finish, and at no other.
+- Every occupied row gets a turn in each rotation: a job with n rows ahead of its own waits n turns at
+  most, whatever arrives, finishes or merges meanwhile. No turn is longer than the quantum.
 - No waiting job would fit, on its own cores, in the holes that a turn leaves.
-- Under both schedulers, useful, spinning, switching and idle time add up exactly to the number of
-  cores times the length of the run.
+- Every job finishes, having run for exactly as long as its slowest thread needs.
+- Each job's part in each turn is passed on to be booked, and nothing else is.
+
+**The accounts,** under both schedulers (src/ledger.stet and src/main.stet):
+- Useful, spinning, switching and idle time add up exactly to the machine's number of cores times the
+  last job's finish. A job's finish is the end of the last time that's booked to it.
+- Whatever is booked counts in full, as switching or as its own job's running time. A job's useful
+  time is its threads' work, and the rest of its running time is spinning.
+
+**Where the proofs stop.** They cover runs that reach their end. They don't rule out a crash, or a
+run that's wrongly refused as longer than 1,000 years. Nothing is proved about when independent
+scheduling runs a thread.
 
 **Checked on every run,** under both schedulers: no core is booked twice for the same moment, and no
-job finishes having run for less than its work.
+job finishes with its threads having run, in all, for less than their work.
 
-**Only tested:** that the simulation runs the turns that the matrix chooses, that rows merge whenever
-they can, and that each finishing time and each of the four totals is right. For those, both
-schedulers are compared with a model that steps one microsecond at a time. Reading the jobs and
-printing the report are only tested too.
+**Only tested:**
+- Which row and cores a job gets, who fills a hole, when a turn begins, and when a core pays for a
+  switch. So each finishing time, and how the total splits, is only tested too, as is all of
+  independent scheduling. Both schedulers are compared with a model that steps one microsecond at a
+  time (src/model.tests). Its worlds have up to 90 jobs on up to 64 cores, or a few jobs with
+  hundreds of barriers each.
+- That no thread passes a barrier early, and that a gang never spins for an absent partner. Beside
+  the model, an audit replays both schedulers a barrier at a time (src/audit.tests), on jobs with
+  thousands of barriers and turns from milliseconds to hours.
+- Reading the options and the jobs, handing each scheduler's turns to the accounts, and printing the
+  matrix and the report. One test reads the printed times back, and adds them up.
