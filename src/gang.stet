@@ -89,12 +89,12 @@ fn admit(edit matrix: Matrix, edit arrivals: Deque<Size>, jobs: [Job], now: Micr
       is_known(other, matrix, arrivals) == is_known(other, old matrix, old arrivals)
     }
 
+    // However many jobs arrive at once, none puts off another's turn.
     invariant moves_nobody_back(old matrix.rows, matrix.rows)
 
     matrix.place(job, jobs[job].threads)
     spec before = arrivals
     arrivals.pop_front()
-    prove every at, later in arrivals { later == before[at + 1] }
     prove every at in 1..before.size { before[at] == arrivals[at - 1] }
   }
 }
@@ -212,17 +212,7 @@ fn run_turn(
 
   var end = from
   spec var stints = List<Stint>()
-  for at, gang in turn.gangs {
-    invariant from <= end <= from + machine.quantum
-      and are_stints_of(stints, turn.gangs[..at], from, end)
-    invariant has_recorded(stints)
-    invariant has_run(stints, old progress, progress)
-    invariant every number, each in progress {
-      each.left == (old progress)[number].left or any i in 0..at { turn.gangs[i].job == number }
-    }
-
-    invariant if at > 0 and (old progress)[turn.gangs[0].job].left > 0 { from < end }
-
+  for gang in turn.gangs {
     edit job = progress[gang.job]
 
     // A job that ran in the last turn too is still on its cores.

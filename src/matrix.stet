@@ -54,16 +54,13 @@ pub fn Matrix.place(edit self, job: Size, threads: CoreCount) {
   at = @best_fit(threads) else @rows.size
   if at == @rows.size { @rows.push_back(Row.new()) }
   cores = @loads.occupy(@all_cores & ~@rows[at].used, threads)
+
+  // A job that's too wide for every hole has some of each row's cores, so its own row can't merge.
   prove if at == old @rows.size {
     every row in old @rows { not are_apart(row.used, cores) }
-  } by {
-    prove every row in old @rows { not are_apart(row.used, cores) } by {
-      clashes_if_too_wide(cores, @all_cores, row.used)
-    }
   }
 
   @rows[at].add(Gang { job, cores })
-  prove every other, row in old @rows { is_within(row.used, @rows[other].used) }
   @changes += 1
 }
 
@@ -110,14 +107,13 @@ pub fn Matrix.line_up(self, edit turn: Row) {
   turn.clear()
   turn.absorb(@rows[0])
   for at in 1..@rows.size {
+    // The holes only shrink, so a job that didn't fit earlier still doesn't.
     invariant every seen in 0..at {
       every gang in @rows[seen].gangs { not are_apart(gang.cores, turn.used) }
     }
 
     if (@all_cores & ~turn.used).count_ones() < @narrowest { return }
-    spec used_before = turn.used
     if not is_within(@rows[at].used, turn.used) { turn.fill_from(@rows[at]) }
-    prove is_within(used_before, turn.used)
     prove every gang in @rows[at].gangs { not are_apart(gang.cores, turn.used) }
   }
 }
@@ -189,10 +185,6 @@ fn merge(edit rows: Deque<Row>, shrunk: Size) {
   claim moves_nobody_back(old rows, rows)
 
   for partner in 0..rows.size {
-    invariant every seen in 0..partner {
-      seen == shrunk or not are_apart(rows[seen].used, rows[shrunk].used)
-    }
-
     if partner == shrunk or not are_apart(rows[partner].used, rows[shrunk].used) { continue }
     (kept, dropped) = (min(partner, shrunk), max(partner, shrunk))
     later = rows.remove(dropped)

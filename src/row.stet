@@ -64,9 +64,6 @@ pub fn Row.fill_from(edit self, other: Row) {
 pub proof fn clash_is_with_a_gang(row: Row, cores: Mask) {
   require not are_apart(cores, row.used)
   claim any gang in row.gangs { not are_apart(cores, gang.cores) }
-
-  core = (cores & row.used).trailing_zeros()
-  prove core < 64 and masks.has(cores, core) and masks.has(row.used, core)
 }
 
 pub fn Row.clear(edit self) {

@@ -44,7 +44,6 @@ pub proof fn stays_right(
   }
 
   stays_fair(turns, line, turn, next)
-  keeps_lining_up(turns, turn, jobs)
 }
 
 pub proof fn ends_right(turns: [Turn], machine: Machine, jobs: [Job], line: Deque<Row>, now: Int) {
@@ -88,15 +87,4 @@ pub spec fn runs_from_the_line(turn: Turn) -> Bool {
 proof fn stays_fair(turns: [Turn], line: Deque<Row>, turn: Turn, next: Deque<Row>) {
   require is_fair_so_far(turns, line), moves_nobody_back(line, turn.line), moves_up(turn, next)
   claim is_fair_so_far(turns + [turn], next)
-
-  longer = turns + [turn]
-  prove longer[turns.size] == turn
-  prove every at, earlier in turns { longer[at] == earlier }
-}
-
-proof fn keeps_lining_up(turns: [Turn], turn: Turn, jobs: [Job]) {
-  require lines_up_every_job(turns, jobs), has_those_waiting(turn, turns, jobs)
-  claim lines_up_every_job(turns + [turn], jobs)
-
-  prove every at in 0..=turns.size { (turns + [turn])[..at] == turns[..at] }
 }

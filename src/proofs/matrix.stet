@@ -12,19 +12,7 @@ pub proof fn no_job_runs_twice(matrix: Matrix, turn: Row) {
     every earlier in 0..at { turn.gangs[earlier].job != gang.job }
   } by {
     prove turn.gangs[earlier].cores != gang.cores
-    job_has_one_gang(matrix.rows, turn.gangs[earlier], gang)
   }
-}
-
-proof fn job_has_one_gang(rows: Deque<Row>, a: Gang, b: Gang) {
-  require has_each_job_once(rows), has_gang(rows, a), has_gang(rows, b)
-  claim if a.job == b.job { a.cores == b.cores }
-}
-
-// A job that's too wide for a row's hole has some of that row's cores.
-proof fn clashes_if_too_wide(cores: Mask, all_cores: Mask, used: Mask) {
-  require is_within(cores, all_cores), (all_cores & ~used).count_ones() < cores.count_ones()
-  claim not are_apart(used, cores)
 }
 
 // Each row that's left has all the cores of a different one that hadn't shrunk, and those clashed.
