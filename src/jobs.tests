@@ -39,6 +39,10 @@ test "work is more than nothing, and its range rises" {
   expect parse_line("a 1 0s 1 {work}", 8) fails :bad_work
 }
 
+test "a range with three dots isn't read as ending in a fraction" {
+  expect parse_line("a 2 0s 1 100us...2ms", 8) fails :bad_work
+}
+
 test "a job can be as long as the clock, and no longer" {
   expect parsed("a 8 0s 1000 1y").total_work() == 8 * end_of_time
   expect parse_line("a 1 0s {each(1001, Int.max_value())} 1y", 8) fails :too_long
