@@ -1,3 +1,5 @@
+import random
+
 fn parsed(line: Str) -> Job { parse_line(line, 8) else panic("the line has no job") }
 
 test "a line gives a job, with its times in microseconds" {
@@ -41,6 +43,29 @@ test "work is more than nothing, and its range rises" {
 
 test "a range with three dots isn't read as ending in a fraction" {
   expect parse_line("a 2 0s 1 100us...2ms", 8) fails :bad_work
+}
+
+// Writes the time in any unit, with a fraction if it needs one.
+fn written(micros: Int, edit rng: random.Rng) -> Text {
+  (unit, places) = [("us", 0), ("ms", 3), ("s", 6)][rng.below(3)]
+  (whole, fraction) = (micros / 10.pow(places), micros % 10.pow(places))
+  if fraction == 0 { "{whole}{unit}" } else { "{whole}.{fraction.zero_pad(places)}{unit}" }
+}
+
+test "two times with dots between them are read as those times, or else refused" (seed: u32) {
+  var rng = random.new(seed)
+  times = List.filled_by(2, _ => rng.between(1, 99) * 10.pow(rng.below(7))).sorted()
+  (low, high) = (written(times[0], edit rng), written(times[1], edit rng))
+  for dots in 1..=4 {
+    range = "{low}{".".repeat(dots)}{high}"
+    expect parse_line("a 2 {range} 1 1ms", 8) fails :bad_arrival
+    if dots == 2 {
+      job = parsed("a 2 0s 1 {range}")
+      expect (job.fastest, job.slowest) == (times[0], times[1])
+    } else {
+      expect parse_line("a 2 0s 1 {range}", 8) fails :bad_work
+    }
+  }
 }
 
 test "a job can be as long as the clock, and no longer" {
