@@ -25,6 +25,7 @@
 ## Other rules
 Input
 - Times are rounded down to whole microseconds. WORK has to be at least one.
+- A range has exactly two dots. `1ms...5s` and `1ms.1500us` are refused, and not read as fractions.
 - The clock runs for 1,000 years, so that totals are exact. Jobs that wouldn't finish by then are refused.
 - A job with more threads than the machine has cores is refused, and so is input with no jobs.
 - Jobs may be in any order, and may share a name. Those that arrive together are taken in the order given.

@@ -91,9 +91,17 @@ fn parse_count(text: Str) -> Int? {
   if count >= 1 { count } else { none }
 }
 
-fn parse_time(text: Str) -> Micros? { Micros.of((try time.parse_duration(text)).micros()) }
+// A point after a unit is a mistyped range, as in 1ms.1500us, and not a fraction to be added on.
+fn parse_time(text: Str) -> Micros? {
+  for at in 1..text.size {
+    if text[at] == '.' and text[at - 1].is_letter() { return none }
+  }
+
+  Micros.of((try time.parse_duration(text)).micros())
+}
 
 fn parse_work(text: Str) -> (Micros, Micros)? {
+  if text.contains("...") { return none }  // The third dot would pass for a decimal point.
   (low, high) = text.cut_text("..")
   fastest = try parse_time(low)
   slowest = try parse_time(high else low)

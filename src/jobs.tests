@@ -14,6 +14,7 @@ test "a line gives a job, with its times in microseconds" {
 
   expect parsed("a 1 0 1 1h30m").time_alone() == 5_400_000_000
   expect parsed("a 1 0s 1 1500ns").slowest == 1
+  expect parsed("a 2 0s 1 .5ms..1ms").fastest == 500
 }
 
 test "blank lines and comments hold no job" {
