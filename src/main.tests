@@ -136,6 +136,13 @@ test "--matrix draws each change before the report, with fills and merges" with 
   })
 }
 
+test "a comment that ends in a carriage return doesn't hide the next job" with scenarios {
+  with_tool(() => {
+    printed = run_command("", input: "a 1 0s 1 1ms # nightly\rb 1 0s 1 1ms\r").stdout
+    expect printed.starts_with("2 jobs ")
+  })
+}
+
 test "a name can't send control codes to the terminal" with scenarios {
   with_tool(() => {
     result = run_command("--matrix", input: "a\u{1b}[2J 1 0s 1 1ms")
