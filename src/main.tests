@@ -143,6 +143,31 @@ test "a comment that ends in a carriage return doesn't hide the next job" with s
   })
 }
 
+test "comments, blank lines and line endings change neither the jobs nor a line's number" (
+  seed: u32,
+) with scenarios {
+  var rng = random.new(seed), plain = "", dressed = "", line_count = 0
+  for at in 0..rng.between(1, 6) {
+    job = "job{at} {rng.between(1, 16)} 0s 1 1ms"
+    plain.add("{job}\n")
+    lines = [
+      job + ["", " ", "#", " # nightly"][rng.below(4)],
+      [" ", "# a 1 0s 1 1ms"][rng.below(2)],
+    ]
+    for line in lines[..rng.between(1, 2)] {
+      dressed.add(line + ["\n", "\r\n", "\r"][rng.below(3)])
+      line_count += 1
+    }
+  }
+
+  with_tool(() => {
+    expected = run_command("", input: plain)
+    expect expected.exit_code == 0 and run_command("", input: dressed) == expected
+    expect run_command("", input: dressed + "last 0 0s 1 1ms")
+      == refusal(1, "line {line_count + 1}: THREADS must be a whole number, 1 or more")
+  })
+}
+
 test "a name can't send control codes to the terminal" with scenarios {
   with_tool(() => {
     result = run_command("--matrix", input: "a\u{1b}[2J 1 0s 1 1ms")
