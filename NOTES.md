@@ -24,6 +24,7 @@
 
 ## Other rules
 Input
+- A line ends in LF, CR LF or a CR alone.
 - Times are rounded down to whole microseconds. WORK has to be at least one.
 - A range has exactly two dots. `1ms...5s` and `1ms.1500us` are refused, and not read as fractions.
 - The clock runs for 1,000 years, so that totals are exact. Jobs that wouldn't finish by then are refused.

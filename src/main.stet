@@ -40,10 +40,13 @@ type LostOutput { cause: io.Error }
 
 fn read_jobs(path: Path?, cores: CoreCount) -> List<Job> {
   var found = List<Job>(), number = 0
-  io.reader_or_stdin(path).each_line(line => {
-    number += 1
-    parsed = jobs.parse_line(line, cores) catch problem { fail BadLine { number, problem } }
-    if parsed is some(job) { found.push(job) }
+  io.reader_or_stdin(path).each_line(text => {
+    // The reader knows LF and CR LF, but a CR alone ends a line too.
+    for line in text.split('\r') {
+      number += 1
+      parsed = jobs.parse_line(line, cores) catch problem { fail BadLine { number, problem } }
+      if parsed is some(job) { found.push(job) }
+    }
   })
 
   if found.is_empty() { fail NoJobs {} }
