@@ -136,6 +136,13 @@ test "--matrix draws each change before the report, with fills and merges" with 
   })
 }
 
+test "--matrix shows the machine falling idle" with scenarios {
+  with_tool(() => {
+    printed = run_command("-c 2 -s 0s --matrix", input: "a 2 0s 1 1s\nb 2 1h 1 1s").stdout
+    expect printed.contains("  row 1  ##  a\n\nAt 1.000000\n  no jobs\n\nAt 3600.000000\n")
+  })
+}
+
 test "a comment that ends in a carriage return doesn't hide the next job" with scenarios {
   with_tool(() => {
     printed = run_command("", input: "a 1 0s 1 1ms # nightly\rb 1 0s 1 1ms\r").stdout
