@@ -55,7 +55,7 @@ test "turnaround counts from arrival, and a tie is sooner for neither" with scen
 }
 
 // Runs the command on the world's machine and jobs, which it names job0, job1 and so on.
-fn report_on(world: World) -> Text {
+fn report_on(world: World, options: Str = "") -> Text {
   var input = ""
   for at, job in world.jobs {
     work = "{job.fastest}us..{job.slowest}us"
@@ -63,7 +63,7 @@ fn report_on(world: World) -> Text {
   }
 
   Machine { cores, quantum, switch } = world.machine
-  result = run_command("-c {cores} -q {quantum}us -s {switch}us", input: input)
+  result = run_command("-c {cores} -q {quantum}us -s {switch}us {options}", input: input)
   expect result.exit_code == 0
   result.stdout
 }
@@ -140,6 +140,39 @@ test "--matrix shows the machine falling idle" with scenarios {
   with_tool(() => {
     printed = run_command("-c 2 -s 0s --matrix", input: "a 2 0s 1 1s\nb 2 1h 1 1s").stdout
     expect printed.contains("  row 1  ##  a\n\nAt 1.000000\n  no jobs\n\nAt 3600.000000\n")
+  })
+}
+
+data Drawn { time: Int, words: List<Text> }
+
+fn pictures_in(printed: Str) -> List<Drawn> {
+  var pictures = List<Drawn>()
+  for block in printed.split_text("\n\n") {
+    if not block.starts_with("At ") { break }
+    pictures.push(Drawn {
+      time: times_of(block, "At")[0],
+      words: block.words().map(word => "{word}"),
+    })
+  }
+
+  pictures
+}
+
+test "the pictures show each job's arrival and its finish, less than a turn late" (seed: u32)
+    with scenarios {
+  var rng = random.new(seed)
+  world = random_world(edit rng)
+  outcome = gang_outcome(world.machine, world.jobs, false)
+  with_tool(() => {
+    pictures = pictures_in(report_on(world, "--matrix"))
+    for at, job in world.jobs {
+      is_drawn = pictures.map(each => each.words.has("job{at}"))
+      comes = is_drawn.find(true) else panic("the job is never drawn")
+      goes = comes + is_drawn.count(each => each)
+      expect goes < pictures.size and not is_drawn[comes..goes].has(false)
+      expect 0 <= pictures[comes].time - job.arrival < world.machine.quantum
+      expect 0 <= pictures[goes].time - outcome.jobs[at].finish < world.machine.quantum
+    }
   })
 }
 
