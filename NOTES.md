@@ -56,3 +56,4 @@ Independent scheduling
 The report
 - Shares are rounded to a tenth of a percent, so they may not add up to 100. The times always do.
 - The mean turnaround is rounded down to a microsecond.
+- `--matrix` draws "no jobs" whenever the last job leaves the matrix and none has arrived to follow it.

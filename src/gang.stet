@@ -14,9 +14,9 @@ import ./row { Gang, Row, clash_is_with_a_gang }
 
 type Progress { left: Micros, stopped_at: Micros? = none }
 
-// Passes the matrix to `watch` as each turn begins, and then each job's part in the turn to
-// `record`. The matrix only changes between turns. The result is the same turns, for proofs to
-// read.
+// Passes the matrix to `watch` as each turn begins or the machine falls idle, and each job's part
+// in a turn to `record`. The matrix only changes between turns. The result is the same turns, for
+// proofs to read.
 pub fn simulate<E>(
   machine: Machine,
   jobs: [Job],
@@ -52,20 +52,23 @@ pub fn simulate<E>(
     invariant history.is_right_so_far(turns, machine, jobs, matrix.rows, now)
     decreases end_of_time - now
 
-    spec (waiting, last_end) = (matrix.rows, now)
-    if matrix.rows.is_empty() {
-      proof history.ends_right(turns, machine, jobs, matrix.rows, now)
-      next = arrivals.first() else return proof_only(turns)
-      now = max(now, jobs[next].arrival)
-    }
-
+    spec waiting = matrix.rows
     admit(edit matrix, edit arrivals, jobs, now)
     prove is_none_lost(matrix, arrivals, progress)
     watch(now, matrix)
+    if matrix.rows.is_empty() {
+      prove waiting.size == 0 or waiting[0].gangs.has(waiting[0].gangs[0])
+      proof history.ends_right(turns, machine, jobs, waiting, now)
+      next = arrivals.first() else return proof_only(turns)
+      proof history.idles_right(turns, machine, jobs, waiting, now, matrix.rows, jobs[next].arrival)
+      now = jobs[next].arrival
+      continue
+    }
+
     (end, taken) = take_turn(machine, edit matrix, edit turn, now, edit progress, record)
     prove history.has_those_waiting(taken, turns, jobs)
     prove history.runs_jobs_whole(taken, machine, jobs)
-    proof history.stays_right(turns, machine, jobs, waiting, last_end, taken, matrix.rows)
+    proof history.stays_right(turns, machine, jobs, waiting, now, taken, matrix.rows)
     spec turns = turns + [taken]
     now = end
   }

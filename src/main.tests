@@ -127,6 +127,9 @@ test "--matrix draws each change before the report, with fills and merges" with 
     At 0.060000
       row 1  ..##  b
 
+    At 0.070000
+      no jobs
+
 
     """
   with_tool(() => {

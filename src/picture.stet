@@ -21,6 +21,7 @@ pub fn picture(now: Micros, matrix: Matrix, jobs: [Job], cores: CoreCount) -> Te
     }
   }
 
+  if matrix.rows.is_empty() { lines.push(["  no jobs"]) }
   "At {seconds(now)}\n{unicode.format_table(lines, [])}\n"
 }
 
