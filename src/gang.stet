@@ -25,6 +25,7 @@ pub fn simulate<E>(
 ) -> ignorable ProofOnly<List<Turn>> {
   claim if succeeds { has_recorded_turns(result) }
   claim if succeeds { history.is_fair(result) }
+  claim if succeeds { history.gives_whole_turns(result, machine, jobs) }
   claim if succeeds { history.shares_no_core(result) }
   claim if succeeds { history.lines_up_every_job(result, jobs) }
   claim if succeeds { history.finishes_every_job(result, jobs) }
@@ -130,6 +131,7 @@ fn take_turn(
 
   claim if succeeds { has_recorded(result.1.stints) }
   claim if succeeds { has_run(result.1.stints, old progress, progress) }
+  claim if succeeds { are_whole(result.1.stints, machine, progress) }
   claim if succeeds { keeps_the_unfinished(old matrix, matrix, progress) }
   claim if succeeds {
     every job, each in progress {
@@ -194,6 +196,7 @@ fn run_turn(
   proved require every gang in turn.gangs { gang.job < progress.size }
   claim if succeeds { has_recorded(result.1) }
   claim if succeeds { has_run(result.1, old progress, progress) }
+  claim if succeeds { are_whole(result.1, machine, progress) }
   claim if succeeds {
     every job, each in progress {
       each.left == (old progress)[job].left or any gang in turn.gangs { gang.job == job }
@@ -281,6 +284,16 @@ spec fn is_progress_of(progress: [Progress], turns: [Turn], jobs: [Job]) -> Bool
 spec fn has_run(stints: [Stint], before: [Progress], after: [Progress]) -> Bool {
   after.size == before.size and every job in 0..after.size {
     after[job].left == before[job].left - history.time_in(stints, job)
+  }
+}
+
+// Says that each stint has one switch at most, and lasts for the quantum unless its job has
+// finished.
+spec fn are_whole(stints: [Stint], machine: Machine, after: [Progress]) -> Bool {
+  every stint in stints {
+    stint.job < after.size
+      and stint.starts <= stint.from + machine.switch
+      and (stint.until == stint.from + machine.quantum or after[stint.job].left == 0)
   }
 }
 

@@ -31,6 +31,21 @@ spec fn runs_between(turns: [Turn], gang: Gang, first: Int, last: Int) -> Bool {
   any at, turn in turns { first <= at <= last and runs(turn.stints, gang) }
 }
 
+// Says that a turn is worth having. A job that runs in it loses one switch at most, and then keeps
+// its cores for the rest of the quantum, unless it finishes first.
+pub spec fn gives_whole_turns(turns: [Turn], machine: Machine, jobs: [Job]) -> Bool {
+  every at, turn in turns { cuts_nobody_short(turn, turns[..at], machine, jobs) }
+}
+
+pub spec fn cuts_nobody_short(turn: Turn, earlier: [Turn], machine: Machine, jobs: [Job]) -> Bool {
+  every stint in turn.stints {
+    has_run = time_run(earlier, stint.job) + time_in(turn.stints, stint.job)
+    stint.job < jobs.size
+      and stint.starts <= turn.from + machine.switch
+      and (stint.until == turn.from + machine.quantum or has_run == time_needed(jobs[stint.job]))
+  }
+}
+
 // Says that a job's threads start and stop together. If it runs in a turn, then it has arrived, and
 // has one stint there, on as many of the machine's cores as it has threads.
 pub spec fn runs_jobs_whole(turn: Turn, machine: Machine, jobs: [Job]) -> Bool {

@@ -12,6 +12,7 @@ pub spec fn is_right_so_far(
   opaque
 
   is_fair_so_far(turns, line)
+    and gives_whole_turns(turns, machine, jobs)
     and shares_no_core(turns)
     and lines_up_every_job(turns, jobs)
     and every turn in turns {
@@ -37,7 +38,7 @@ pub proof fn stays_right(
   require keeps_stints_apart(turn),
     runs_jobs_whole(turn, machine, jobs),
     fits_the_quantum(turn, machine)
-  require has_those_waiting(turn, turns, jobs)
+  require has_those_waiting(turn, turns, jobs), cuts_nobody_short(turn, turns, machine, jobs)
   claim is_right_so_far(turns + [turn], machine, jobs, next, turn.until)
   claim every job in 0..jobs.size {
     time_run(turns + [turn], job) == time_run(turns, job) + time_in(turn.stints, job)
@@ -62,6 +63,7 @@ pub proof fn idles_right(
 pub proof fn ends_right(turns: [Turn], machine: Machine, jobs: [Job], line: Deque<Row>, now: Int) {
   require is_right_so_far(turns, machine, jobs, line, now), line.size == 0
   claim is_fair(turns) and shares_no_core(turns) and lines_up_every_job(turns, jobs)
+  claim gives_whole_turns(turns, machine, jobs)
   claim every turn in turns {
     runs_jobs_whole(turn, machine, jobs) and fits_the_quantum(turn, machine)
   }
