@@ -55,7 +55,7 @@ test "turnaround counts from arrival, and a tie is sooner for neither" with scen
 }
 
 // Runs the command on the world's machine and jobs, which it names job0, job1 and so on.
-fn report_on(world: World, options: Str = "") -> Text {
+fn run_on(world: World, options: Str = "") -> CommandResult {
   var input = ""
   for at, job in world.jobs {
     work = "{job.fastest}us..{job.slowest}us"
@@ -63,7 +63,11 @@ fn report_on(world: World, options: Str = "") -> Text {
   }
 
   Machine { cores, quantum, switch } = world.machine
-  result = run_command("-c {cores} -q {quantum}us -s {switch}us {options}", input: input)
+  run_command("-c {cores} -q {quantum}us -s {switch}us {options}", input: input)
+}
+
+fn report_on(world: World, options: Str = "") -> Text {
+  result = run_on(world, options)
   expect result.exit_code == 0
   result.stdout
 }
@@ -102,6 +106,28 @@ test "the printed times add up to the cores asked for, until the last job's fini
       expect kinds.sum() == world.machine.cores * last_finish
       expect kinds.sum() == times_of(printed, "total")[column]
     }
+  })
+}
+
+fn postponed(world: World, delay: Int) -> World {
+  World {
+    ..world,
+    jobs: world.jobs.map(job => Job { ..job, arrival: min(job.arrival + delay, end_of_time) }),
+  }
+}
+
+// A delay of whole quanta keeps the cores' timers in step, and so changes nothing else.
+test "a run is refused just if it would outlast the clock" (seed: u32) with scenarios {
+  var rng = random.new(seed)
+  world = random_world(edit rng)
+  quantum = world.machine.quantum
+  with_tool(() => {
+    finishes = times_of(report_on(world), "Last finish")
+    longest_delay = (end_of_time - max(finishes[0], finishes[1])) / quantum * quantum
+    expect times_of(report_on(postponed(world, longest_delay)), "Last finish")
+      == finishes.map(finish => finish + longest_delay)
+    expect run_on(postponed(world, longest_delay + quantum))
+      == refusal(1, "the jobs wouldn't finish within 1,000 years")
   })
 }
 
