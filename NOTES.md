@@ -5,15 +5,21 @@
   mean one 64-bit word for each mask, so a larger machine is refused.
 - **May a thread move to another core?** The spec doesn't say. Here it never does, under either
   scheduler. So two rows merge only if they have no core in common, and a job fills a hole only if
-  the hole has all of the job's own cores.
+  the hole has all of the job's own cores. That can leave half the machine idle: on 4 cores, give
+  2-thread jobs of 10s, 10ms, 10s and 10ms, and the long ones share two cores until 20.2s.
 - **What is "independent scheduling"?** Here each core takes turns among its own threads, by its own
   timer, and a thread at a barrier spins until its turn ends. Threads that slept at barriers would
   waste less than the report shows.
+- **How large can a run be?** The spec gives no sizes. Every turn is simulated, which suits days of
+  work and a few thousand waiting jobs. A month takes most of a minute, and jobs too long for the
+  clock can run for days before they're refused. Skipping rotations that repeat, and indexing the
+  waiting jobs, would be faster, but the scheduler and its proofs would be much less simple.
 
 ## Rules that must always hold
 1. A job's threads always start and stop their turns together, under gang scheduling.
 2. No core serves two threads at once.
-3. Every occupied row gets a turn in each rotation. No arrival or merge puts a job's turn off.
+3. Every occupied row gets a turn in each rotation. No arrival or merge puts a job's turn off, and
+   only its own finish cuts it short.
 4. Useful, spinning, switching and idle time add up exactly to the machine's total.
 5. No thread passes a barrier before the slowest of its job gets there.
 6. Every job finishes, having done exactly its work, and none runs before it arrives.
@@ -25,9 +31,11 @@
 ## Other rules
 Input
 - A line ends in LF, CR LF or a CR alone.
-- Times are rounded down to whole microseconds. WORK has to be at least one.
+- A job's times are rounded down to whole microseconds, and WORK has to be at least one. `--quantum`
+  and `--switch` refuse a fraction of a microsecond.
 - A range has exactly two dots. `1ms...5s` and `1ms.1500us` are refused, and not read as fractions.
-- The clock runs for 1,000 years, so that totals are exact. Jobs that wouldn't finish by then are refused.
+- The clock runs for 1,000 years, so that totals are exact. Jobs that wouldn't finish by then, under
+  either scheduler, are refused.
 - A job with more threads than the machine has cores is refused, and so is input with no jobs.
 - Jobs may be in any order, and may share a name. Those that arrive together are taken in the order given.
 - A job with one thread and a range of WORK computes for the top of the range.

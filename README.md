@@ -74,9 +74,10 @@ At 2.000000
 **Independent scheduling** puts a job's threads on the least loaded cores, and each core then takes
 turns among its threads by its own timer. NOTES.md has the finer rules of both.
 
-A run's time depends on how many turns there are, and not on how many barriers. An hour of a crowded
-64-core machine takes about a second. Many thousands of jobs waiting at once slow it further, since a
-turn may try each of them in its holes.
+A run's time depends on how many turns there are. An hour of a crowded 64-core machine takes about a
+second, and so does a day of one job alone. Those are simulated hours: independent scheduling can
+stretch four one-minute jobs with a barrier every 10us over 15 hours. Time also grows with the square
+of the number of jobs that wait at once, so 10,000 of them can take 40 seconds.
 
 ## What's proved
 **The matrix,** after every change to it (src/matrix.stet and src/row.stet):
@@ -91,9 +92,10 @@ in src/history.stet):
 - A job is in the matrix at every turn that begins between its arrival and its finish, and at no other.
 - Every occupied row gets a turn in each rotation: a job with n rows ahead of its own waits n turns at
   most, whatever arrives, finishes or merges meanwhile. No turn is longer than the quantum.
+- A job that runs in a turn loses one switch at most, and then keeps its cores for the rest of the
+  quantum, unless it finishes first.
 - No waiting job would fit, on its own cores, in the holes that a turn leaves.
 - Every job finishes, having run for exactly as long as its slowest thread needs.
-- Each job's part in each turn is passed on to be booked, and nothing else is.
 
 **The accounts,** under both schedulers (src/ledger.stet and src/main.stet):
 - Useful, spinning, switching and idle time add up exactly to the machine's number of cores times the
@@ -103,7 +105,7 @@ in src/history.stet):
 
 **Where the proofs stop.** They cover runs that reach their end. They don't rule out a crash, or a
 run that's wrongly refused as longer than 1,000 years. Nothing is proved about when independent
-scheduling runs a thread.
+scheduling runs a thread, or that either scheduler's turns reach the accounts.
 
 **Checked on every run,** under both schedulers: no core is booked twice for the same moment, and no
 job finishes with its threads having run, in all, for less than their work.
@@ -117,5 +119,9 @@ job finishes with its threads having run, in all, for less than their work.
 - That no thread passes a barrier early, and that a gang never spins for an absent partner. Beside
   the model, an audit replays both schedulers a barrier at a time (src/audit.tests), on jobs with
   thousands of barriers and turns from milliseconds to hours.
+- That a range of work is spread evenly over the threads. It's proved only that each thread's work is
+  in the range, and that one has the top of it.
+- That a run is refused just if it would outlast the clock.
 - Reading the options and the jobs, handing each scheduler's turns to the accounts, and printing the
-  matrix and the report. One test reads the printed times back, and adds them up.
+  matrix and the report. One test reads the printed times back, and adds them up. Another finds
+  each job's arrival and finish in the pictures.
