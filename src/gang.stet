@@ -45,9 +45,12 @@ pub fn simulate<E>(
   spec var turns = List<Turn>()
   proof history.starts_right(machine, jobs, matrix.rows)
   loop {
+    // Each job is still to come, in the matrix, or finished.
     invariant matrix.all_cores == masks.first(machine.cores) and have_arrived(matrix, jobs, now)
     invariant are_to_come(arrivals, matrix, jobs) and is_none_lost(matrix, arrivals, progress)
     invariant is_progress_of(progress, turns, jobs)
+
+    // The claims above hold of the turns so far.
     invariant has_recorded_turns(turns)
     invariant every past in turns { history.fills_its_holes(past) }
     invariant history.is_right_so_far(turns, machine, jobs, matrix.rows, now)
@@ -61,7 +64,6 @@ pub fn simulate<E>(
       prove waiting.size == 0 or waiting[0].gangs.has(waiting[0].gangs[0])
       proof history.ends_right(turns, machine, jobs, waiting, now)
       next = arrivals.first() else return proof_only(turns)
-      proof history.idles_right(turns, machine, jobs, waiting, now, matrix.rows, jobs[next].arrival)
       now = jobs[next].arrival
       continue
     }
@@ -154,7 +156,6 @@ fn take_turn(
 
   prove history.fills_its_holes(taken) and history.runs_from_the_line(taken)
   matrix.rotate()
-  prove every ahead in 1..taken.line.size { matrix.rows[ahead - 1] == taken.line[ahead] }
   retire_finished(edit matrix, turn, progress)
   prove adds_nobody(taken.line, matrix.rows)
   prove every row in taken.line {

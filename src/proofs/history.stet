@@ -47,19 +47,6 @@ pub proof fn stays_right(
   stays_fair(turns, line, turn, next)
 }
 
-pub proof fn idles_right(
-  turns: [Turn],
-  machine: Machine,
-  jobs: [Job],
-  line: Deque<Row>,
-  now: Int,
-  next: Deque<Row>,
-  later: Int,
-) {
-  require is_right_so_far(turns, machine, jobs, line, now), line.size == 0, now <= later
-  claim is_right_so_far(turns, machine, jobs, next, later)
-}
-
 pub proof fn ends_right(turns: [Turn], machine: Machine, jobs: [Job], line: Deque<Row>, now: Int) {
   require is_right_so_far(turns, machine, jobs, line, now), line.size == 0
   claim is_fair(turns) and shares_no_core(turns) and lines_up_every_job(turns, jobs)
