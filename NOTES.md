@@ -1,19 +1,7 @@
 # Notes
 
 ## Open questions
-- **Can the machine have more than 64 cores?** The spec says "word-wide core masks". That's taken to
-  mean one 64-bit word for each mask, so a larger machine is refused.
-- **May a thread move to another core?** The spec doesn't say. Here it never does, under either
-  scheduler. So two rows merge only if they have no core in common, and a job fills a hole only if
-  the hole has all of the job's own cores. That can leave half the machine idle: on 4 cores, give
-  2-thread jobs of 10s, 10ms, 10s and 10ms, and the long ones share two cores until 20.2s.
-- **What is "independent scheduling"?** Here each core takes turns among its own threads, by its own
-  timer, and a thread at a barrier spins until its turn ends. Threads that slept at barriers would
-  waste less than the report shows.
-- **How large can a run be?** The spec gives no sizes. Every turn is simulated, which suits days of
-  work and a few thousand waiting jobs. A month takes most of a minute, and jobs too long for the
-  clock can run for days before they're refused. Skipping rotations that repeat, and indexing the
-  waiting jobs, would be faster, but the scheduler and its proofs would be much less simple.
+None.
 
 ## Rules that must always hold
 1. A job's threads always start and stop their turns together, under gang scheduling.
@@ -27,12 +15,18 @@
    in a turn's holes.
 8. Under gang scheduling, a job is in exactly one row from the first turn after its arrival until it
    finishes, on cores that the machine has.
+9. Under independent scheduling, no thread spins at one barrier for longer than its limit, or sleeps
+   before it has spun that long.
+10. Under independent scheduling, no wake-up is lost. A thread sleeps only while its barrier is shut,
+    and uses no core meanwhile. No core is idle while one of its threads is awake and unfinished.
+11. If every job spins forever, spin limits change nothing in the output, and cost no time.
 
 ## Other rules
 Input
 - A line ends in LF, CR LF or a CR alone.
-- A job's times are rounded down to whole microseconds, and WORK has to be at least one. `--quantum`
-  and `--switch` refuse a fraction of a microsecond.
+- A job's times are rounded down to whole microseconds, and WORK has to be at least one. `--quantum`,
+  `--switch` and `--spin` refuse a fraction of a microsecond.
+- A spin limit is from 0s to 1,000 years. Only a job's line can say `forever`: `--spin` takes a time.
 - A range has exactly two dots. `1ms...5s` and `1ms.1500us` are refused, and not read as fractions.
 - The clock runs for 1,000 years, so that totals are exact. Jobs that wouldn't finish by then, under
   either scheduler, are refused.
@@ -43,11 +37,15 @@ Input
 Both schedulers
 - A job's threads take the least loaded cores on offer, and the lower core wins a tie. The slowest
   thread is on the highest of them.
+- A thread never changes cores, even if that leaves some idle. So a job fills a hole only if the hole
+  has all of the job's own cores.
 - A core pays for a switch whenever it starts a thread that it wasn't just running, even if it was idle.
-- A job finishes when its last thread reaches the last barrier. Until then the others spin.
+- A job finishes when its last thread reaches the last barrier. Until then the others wait, as at
+  any barrier.
 - The machine's total runs from time 0 to that scheduler's last finish, so the two totals can differ.
 
 Gang scheduling
+- Nobody sleeps, whatever the spin limits.
 - The matrix only changes between turns. A job that arrives during a turn waits for its end, and the
   cores of one that finishes are idle until then. A turn ends early once all its jobs have finished.
 - Of rows that are equally full, a job takes the one whose turn is sooner.
@@ -59,9 +57,22 @@ Independent scheduling
 - Each core's timer ticks once a quantum, and core c of n is c/n of a quantum behind core 0.
 - At a tick, the thread goes to the back of its core's queue, unless it hasn't yet run since its switch.
 - A core that's freed starts its next thread at once, and that turn lasts until the next tick.
-- Of the things that happen at one time, finishes come first, then arrivals, and then ticks.
+- A tick costs nothing on a core that has only one thread awake, however many are asleep.
+- A thread counts the time that it really spins on its core at one barrier, and not its switches or
+  its time in the queue. The count carries over from turn to turn, and starts afresh at each barrier.
+- A thread sleeps when its count reaches the limit, unless the barrier opens at that very moment.
+- A sleeper holds nobody up. It leaves its core and the queue, but still counts in that core's load
+  when a job is placed.
+- When the barrier opens, each sleeper joins the back of its own core's queue, and interrupts nobody.
+  It pays for a switch when it next starts, even if the core stayed idle. The last barrier wakes nobody.
+- Threads that wake on one core at the same time join in the order of their jobs' lines.
+- Of the things that happen at one time, barriers open and jobs finish first, then threads fall asleep,
+  then sleepers wake, then jobs arrive, and then timers tick.
 
 The report
 - Shares are rounded to a tenth of a percent, so they may not add up to 100. The times always do.
+- The line and the two columns about sleeping appear if any job has a limit, even if nobody sleeps.
+  They don't if every line overrides `--spin` with `spin=forever`.
+- "Independent sleeps" counts each thread that falls asleep, at the last barrier too.
 - The mean turnaround is rounded down to a microsecond.
 - `--matrix` draws "no jobs" whenever the last job leaves the matrix and none has arrived to follow it.
