@@ -1,4 +1,5 @@
-// The analysts' jobs, and the lines that describe them: NAME THREADS ARRIVAL BARRIERS WORK.
+// The analysts' jobs, and the lines that describe them: NAME THREADS ARRIVAL BARRIERS WORK, which
+// may be followed by spin=TIME or spin=forever.
 import time
 import ./machine { Micros, end_of_time }
 import ./masks { CoreCount }
@@ -13,6 +14,7 @@ pub data Job {
   barriers: Int,
   fastest: Micros,
   slowest: Micros,
+  spin_limit: Micros? = none,  // how long a thread spins before it sleeps, or none for forever
 } where 1 <= fastest <= slowest, 1 <= barriers <= end_of_time / slowest
 
 // Returns what one thread computes before each barrier. The threads are spread evenly from the
@@ -60,22 +62,31 @@ pub fn in_arrival_order(jobs: [Job]) -> List<Size> {
 pub table Problem | message: LogLine {
   not_utf8        | "the line isn't UTF-8"
   bad_fields      | "expected NAME THREADS ARRIVAL BARRIERS WORK, as in `pitching 8 0s 5000 2ms`"
+  extra_field     | "expected NAME THREADS ARRIVAL BARRIERS WORK, and at most one spin= after them"
   bad_threads     | "THREADS must be a whole number, 1 or more"
   too_wide        | "the job has more threads than the machine has cores (see --cores)"
   bad_arrival     | "ARRIVAL must be a time from 0s to 1,000 years, such as 1.5s"
   bad_barriers    | "BARRIERS must be a whole number, 1 or more"
   bad_work        | "WORK must be a time from 1us to 1,000 years, or a rising range such as 1ms..2ms"
+  bad_spin        | "spin= must be `forever`, or a time from 0s to 1,000 years, such as 100us"
   too_long        | "the job would take more than 1,000 years"
 }
 
-// Returns none for a line that's blank, or has only a comment.
-pub fn parse_line(line: [u8], cores: CoreCount) -> Job? {
+// Returns none for a line that's blank, or has only a comment. The job has `default_limit` as its
+// spin limit, unless the line gives its own.
+pub fn parse_line(line: [u8], cores: CoreCount, default_limit: Micros? = none) -> Job? {
   claim if succeeds and result is some(job) { job.threads <= cores }
 
   text = line.cut('#').0.utf8() else fail Problem.not_utf8
   fields = text.words().list()
   if fields.is_empty() { return none }
-  [name, threads_text, arrival_text, barriers_text, work_text] = fields else fail Problem.bad_fields
+  [name, threads_text, arrival_text, barriers_text, work_text, ..] =
+    fields else fail Problem.bad_fields
+  spin_limit = match fields[5..] {
+    [] => default_limit
+    [field] => parse_spin_limit(field)
+    else => fail Problem.extra_field
+  }
 
   threads = parse_count(threads_text) else fail Problem.bad_threads
   if threads > cores { fail Problem.too_wide }
@@ -83,7 +94,14 @@ pub fn parse_line(line: [u8], cores: CoreCount) -> Job? {
   barriers = parse_count(barriers_text) else fail Problem.bad_barriers
   (fastest, slowest) = parse_work(work_text) else fail Problem.bad_work
   if barriers > end_of_time / slowest { fail Problem.too_long }
-  Job { name, threads, arrival, barriers, fastest, slowest }
+  Job { name, threads, arrival, barriers, fastest, slowest, spin_limit }
+}
+
+fn parse_spin_limit(field: Str) -> Micros? {
+  text = field.strip_prefix("spin=") else fail Problem.extra_field
+  if text == "forever" { return none }
+  limit = parse_time(text) else fail Problem.bad_spin
+  limit
 }
 
 fn parse_count(text: Str) -> Int? {

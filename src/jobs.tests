@@ -23,7 +23,8 @@ test "blank lines and comments hold no job" {
 
 test "each mistake is named" {
   expect parse_line([0xff], 8) fails :not_utf8
-  expect parse_line(each("a 1 0s 1", "a b 1 0s 1 1ms"), 8) fails :bad_fields
+  expect parse_line("a 1 0s 1", 8) fails :bad_fields
+  expect parse_line("a b 1 0s 1 1ms", 8) fails :extra_field
   expect parse_line("a 9 0s 1 1ms", 8) fails :too_wide
 }
 
@@ -35,6 +36,37 @@ test "a count is a whole number from 1 up" {
 
 test "an arrival has a unit, and is on the clock" {
   expect parse_line("a 1 {each("-1s", "5", "1001y")} 1 1ms", 8) fails :bad_arrival
+}
+
+test "a line's own spin limit overrides the default" {
+  default_limit: Micros? = if each(true, false) { 7 } else { none }
+  cases: List<(Str, Micros?)> = [
+    ("", default_limit),
+    ("# spin=1ms", default_limit),
+    ("spin=0s", 0),
+    ("spin=1ms # brief", 1000),
+    ("spin=forever", none),
+  ]
+  for (ending, spin_limit) in cases {
+    expect parse_line("a 2 0s 1 1ms {ending}", 8, default_limit)
+      == Job { ..parsed("a 2 0s 1 1ms"), spin_limit }
+  }
+}
+
+test "a spin limit has the form, range and rounding of an arrival" {
+  for good in ["0", "999ns", "1500ns", ".5ms", "1h30m", "1000y"] {
+    job = parsed("a 1 {good} 1 1ms spin={good}")
+    expect job.spin_limit == job.arrival
+  }
+
+  for bad in ["", "-1s", "5", "1000y1us", "1ms..2ms", "1ms.1500us", "soon", "Forever"] {
+    expect parse_line("a 1 0s 1 1ms spin={bad}", 8) fails :bad_spin
+  }
+}
+
+test "any other sixth field is refused, and so is a seventh" {
+  ending = each("1ms", "forever", "spin", "Spin=1ms", "spin= 1ms", "spin=1ms spin=1ms")
+  expect parse_line("a 1 0s 1 1ms {ending}", 8) fails :extra_field
 }
 
 test "work is more than nothing, and its range rises" {
