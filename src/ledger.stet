@@ -6,13 +6,19 @@ import ./masks { CoreCount, Mask }
 
 // A stretch of time for which a job held some cores. They were switching to its threads until
 // `starts`, and were then running them.
-pub data Stint { job: Size, cores: Mask, from: Micros, starts: Micros, until: Micros }
-  where cores != 0, from <= starts <= until
+pub data Stint {
+  job: Size,
+  cores: Mask,
+  from: Micros,
+  starts: Micros,
+  until: Micros,
+  ends_in_sleep: Bool = false,
+} where cores != 0, from <= starts <= until
 
 // Microseconds, added up over cores.
 pub type CoreTime = Int where it >= 0
 
-pub data JobOutcome { finish: Micros, useful: CoreTime, spinning: CoreTime }
+pub data JobOutcome { finish: Micros, useful: CoreTime, spinning: CoreTime, sleeps: Int }
 
 // How a whole simulation went, from time 0 until its last job finished.
 pub type Outcome {
@@ -31,7 +37,7 @@ pub type Outcome {
   claim every job in @jobs { job.finish <= @elapsed }
   claim @elapsed == 0 or any job in @jobs { job.finish == @elapsed }
 
-type Account { running: CoreTime = 0, finish: Micros = 0 }
+type Account { running: CoreTime = 0, finish: Micros = 0, sleeps: Int = 0 }
 
 // Each core's time is booked in order, as far as its entry in `booked_until`.
 pub type Ledger {
@@ -70,6 +76,8 @@ pub fn Ledger.book(edit self, stint: Stint) {
     if job == stint.job {
       account.running == was.running + stint.cores.count_ones() * (stint.until - stint.starts)
         and account.finish == max(was.finish, stint.until)
+        and account.sleeps
+          == was.sleeps + if stint.ends_in_sleep { stint.cores.count_ones() } else { 0 }
     } else {
       account == was
     }
@@ -80,6 +88,7 @@ pub fn Ledger.book(edit self, stint: Stint) {
     invariant @switching == old @switching + booked * (stint.starts - stint.from)
     invariant @accounts.size == old @accounts.size and every job, account in @accounts {
       account.finish == (old @accounts)[job].finish
+        and account.sleeps == (old @accounts)[job].sleeps
         and account.running
           == (old @accounts)[job].running
             + if job == stint.job { booked * (stint.until - stint.starts) } else { 0 }
@@ -95,6 +104,7 @@ pub fn Ledger.book(edit self, stint: Stint) {
 
   prove booked == stint.cores.count_ones()
   @accounts[stint.job].finish = max(@accounts[stint.job].finish, stint.until)
+  if stint.ends_in_sleep { @accounts[stint.job].sleeps += stint.cores.count_ones() }
 }
 
 // Call this once every job has finished. A running thread either computes or spins, so all that a
@@ -107,13 +117,19 @@ pub fn Ledger.close(self, jobs: [Job]) -> Outcome {
     job.finish == @accounts[at].finish
       and job.useful == jobs[at].total_work()
       and job.useful + job.spinning == @accounts[at].running
+      and job.sleeps == @accounts[at].sleeps
   }
 
   var outcomes = List<JobOutcome>()
   for at, account in @accounts {
     useful = jobs[at].total_work()
     if account.running < useful { panic("a job finished before it had done its work") }
-    outcomes.push(JobOutcome { finish: account.finish, useful, spinning: account.running - useful })
+    outcomes.push(JobOutcome {
+      finish: account.finish,
+      useful,
+      spinning: account.running - useful,
+      sleeps: account.sleeps,
+    })
   }
 
   elapsed = @booked_until.max() else panic("a machine has at least one core")

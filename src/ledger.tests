@@ -14,7 +14,7 @@ test "all of the machine's time is useful, spinning, switching or idle" {
 
   outcome = ledger.close([pair()])
   expect outcome.elapsed == 20
-  expect outcome.jobs == [JobOutcome { finish: 20, useful: 12, spinning: 5 }]
+  expect outcome.jobs == [JobOutcome { finish: 20, useful: 12, spinning: 5, sleeps: 0 }]
   expect (outcome.useful, outcome.spinning, outcome.switching, outcome.idle) == (12, 5, 4, 39)
 }
 
@@ -25,6 +25,14 @@ test "the run lasts until the latest finish, whichever job and core have it" {
 
   outcome = ledger.close([pair(), pair()])
   expect (outcome.cores, outcome.elapsed, outcome.idle) == (64, 30, 60 * 30 + 2 * 21)
+}
+
+test "each thread that falls asleep is counted for its own job" {
+  var ledger = Ledger.new(4, 2)
+  ledger.book(Stint { job: 0, cores: 0b0011, from: 0, starts: 1, until: 9 })
+  ledger.book(Stint { job: 1, cores: 0b1100, from: 0, starts: 1, until: 9, ends_in_sleep: true })
+  ledger.book(Stint { job: 1, cores: 0b0100, from: 10, starts: 11, until: 13, ends_in_sleep: true })
+  expect ledger.close([pair(), pair()]).jobs.map(job => job.sleeps) == [0, 3]
 }
 
 test "a core can't be booked twice" {
