@@ -2,7 +2,9 @@ import random
 import ./audit { audited, full_size_world }
 import ./ledger { Ledger, Outcome }
 import ./machine { OutOfTime, end_of_time }
-import ./model { Model, World, crowded_world, long_world, random_world, season_world }
+import ./model {
+  Model, World, crowded_world, long_world, random_world, season_world, with_spin_limits,
+}
 
 fn job(threads: Int, arrival: Int, length: Int) -> Job {
   Job { name: "job", threads, arrival, barriers: 1, fastest: 1, slowest: length }
@@ -153,6 +155,12 @@ test "at full size, the audit passes, and nobody spins for an absent partner" (s
     expect outcome.jobs[at].spinning == outcome_of(alone).spinning
     expect given.fastest < given.slowest or outcome.jobs[at].spinning == 0
   }
+}
+
+test "spin limits change nothing" (seed: u32) {
+  var rng = random.new(seed)
+  world = random_world(edit rng)
+  expect outcome_of(with_spin_limits(world, edit rng)) == outcome_of(world)
 }
 
 test "a crowded world has a deep matrix" {

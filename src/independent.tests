@@ -2,7 +2,9 @@ import random
 import ./audit { audited, full_size_world }
 import ./ledger { Ledger, Outcome }
 import ./machine { OutOfTime, end_of_time }
-import ./model { Model, World, crowded_world, long_world, random_world, season_world }
+import ./model {
+  Model, World, crowded_world, long_world, random_world, season_world, with_spin_limits, work,
+}
 
 fn outcome_of(machine: Machine, jobs: [Job]) -> Outcome {
   var ledger = Ledger.new(machine.cores, jobs.size)
@@ -10,8 +12,8 @@ fn outcome_of(machine: Machine, jobs: [Job]) -> Outcome {
   ledger.close(jobs)
 }
 
-fn job(threads: Int, arrival: Int, barriers: Int, work: Int) -> Job {
-  Job { name: "job", threads, arrival, barriers, fastest: work, slowest: work }
+fn job(threads: Int, arrival: Int, barriers: Int, length: Int) -> Job {
+  Job { name: "job", threads, arrival, barriers, fastest: length, slowest: length }
 }
 
 // Core 0 ticks at 0, 10 and 20, and core 1 at 5, 15 and 25.
@@ -36,12 +38,97 @@ test "the clock can't be run past its end" {
   expect outcome_of(two_cores, [job(1, 1, end_of_time, 1)]) fails OutOfTime {}
 }
 
+// A job of two threads, which sleep as soon as they have to wait.
+fn eager(barriers: Int, fastest: Int, slowest: Int) -> Job {
+  Job { ..job(2, 0, barriers, slowest), fastest, spin_limit: 0 }
+}
+
+// Writes each of one core's stints as JOB:FROM-STARTS-UNTIL, with a z if it ends in sleep. The two
+// cores tick as above, and take 1 to switch.
+fn schedule(core: Core, jobs: [Job]) -> Text {
+  var stints = List<Text>()
+  simulate(Machine { ..two_cores, switch: 1 }, jobs, stint => {
+    if not masks.has(stint.cores, core) { return }
+    ending = if stint.ends_in_sleep { "z" } else { "" }
+    stints.push("{stint.job}:{stint.from}-{stint.starts}-{stint.until}{ending}")
+  })
+
+  stints.join(" ")
+}
+
+test "a sleeper pays for a switch on a core that stayed idle, and the last barrier wakes nobody" {
+  expect schedule(0, [eager(2, 2, 7)]) == "0:0-1-3z 0:8-9-11z"
+}
+
+test "a thread that shares its core with a sleeper loses nothing to ticks, or to the wake-up" {
+  expect schedule(0, [eager(2, 2, 32), job(1, 0, 1, 50)])
+    == "0:0-1-3z 1:3-4-40 0:40-41-43z 1:43-44-58"
+}
+
+test "a sleeper wakes before a job arrives, and before a tick" {
+  expect schedule(0, [eager(2, 2, 19), job(1, 0, 1, 18), job(2, 20, 1, 1)])
+    .starts_with("0:0-1-3z 1:3-4-20 0:20-21-23z 2:23-24-")
+}
+
+test "a sleeper counts in its core's load" {
+  // The first job's thread on core 0 is still at work at 7, and the second's on core 1 is asleep.
+  jobs = [job(1, 0, 1, 8), eager(1, 2, 2), job(1, 7, 1, 1), job(1, 7, 1, 1)]
+  expect schedule(1, jobs) == "1:0-1-3z 2:7-8-9"
+}
+
+test "threads that wake together join in the order of their lines, and not of their arrivals" {
+  // The jobs' slow threads are on cores 1 and 2, and both get to their first barrier at 8.
+  var order = List<(Int, Int)>()
+  jobs = [Job { ..eager(2, 1, 7), arrival: 1 }, eager(2, 1, 8)]
+  simulate(Machine { cores: 3, quantum: 100, switch: 0 }, jobs, stint => {
+    if stint.cores == 1 { order.push((stint.job, stint.from)) }
+  })
+
+  expect order == [(1, 0), (0, 1), (0, 8), (1, 9)]
+}
+
+test "a job takes no more steps for a limit that it never reaches" {
+  barriers = end_of_time / 10
+  for (threads, fastest, limit) in [(2, 10, 0), (2, 3, 7), (2, 3, end_of_time), (1, 3, 0)] {
+    given = Job { ..job(threads, 0, barriers, 10), fastest, spin_limit: limit }
+    outcome = outcome_of(two_cores, [given])
+    expect outcome.elapsed == end_of_time and outcome.jobs[0].sleeps == 0
+  }
+}
+
+test "a sleep takes no more steps for being long" {
+  outcome = outcome_of(two_cores, [eager(1, 1, end_of_time), job(1, 0, 1, end_of_time - 1)])
+  expect outcome.elapsed == end_of_time and outcome.idle == 0
+}
+
+// A thread is in its core's queue unless it's at a barrier and has spun there for its limit. The
+// model has already opened the barriers that are due.
+fn sleep_and_wake(edit model: Model, edit queues: [List<Int>]) {
+  for at, edit state in model.jobs {
+    given = model.world.jobs[at]
+    if given.spin_limit is none or state.finish is not none { continue }
+    for thread, core in state.cores {
+      sleeps = state.done[thread] == work(given, thread) and given.spin_limit == state.spun[thread]
+      if sleeps and not state.asleep.has(core) {
+        state.asleep.push(core)
+        state.sleeps += 1
+        expect queues[core].remove(0) == at
+        model.cores[core].job = none
+      } else if not sleeps and state.asleep.has(core) {
+        state.asleep.retain(other => other != core)
+        queues[core].push(at)
+      }
+    }
+  }
+}
+
 // In the model, the front of each core's queue is the job that it's running.
 fn modeled(world: World) -> Model {
   machine = world.machine
   var model = Model.new(world), queues = List.filled(machine.cores, List<Int>())
   var has_run = List.filled(machine.cores, false)
   while not model.is_over() {
+    sleep_and_wake(edit model, edit queues)
     for newcomer in model.newcomers() {
       model.settle(newcomer, [])
       for core in model.jobs[newcomer].cores { queues[core].push(newcomer) }
@@ -86,6 +173,26 @@ test "it agrees with the model when dozens of jobs share a machine of any size" 
 test "it agrees with the model on the sample, with turns of their real length" {
   set_time_limit(120s)
   expect_as_modeled(season_world())
+}
+
+test "it agrees with the model when threads sleep" (seed: u32) {
+  var rng = random.new(seed)
+  for _ in 0..10 {
+    world = random_world(edit rng)
+    expect_as_modeled(with_spin_limits(world, edit rng))
+  }
+}
+
+test "it agrees with the model when threads sleep at some of many barriers" (seed: u32) {
+  var rng = random.new(seed)
+  world = long_world(edit rng)
+  expect_as_modeled(with_spin_limits(world, edit rng))
+}
+
+test "it agrees with the model when the threads of dozens of jobs sleep" (seed: u32) {
+  var rng = random.new(seed)
+  world = crowded_world(edit rng)
+  expect_as_modeled(with_spin_limits(world, edit rng))
 }
 
 test "at full size, the audit passes" (seed: u32) {

@@ -65,6 +65,10 @@ pub fn Loads.occupy(edit self, offered: Mask, count: CoreCount) -> Mask {
   chosen
 }
 
+pub fn Loads.add(edit self, cores: Mask) {
+  each_core(cores, core => { @threads[core] += 1 })
+}
+
 pub fn Loads.vacate(edit self, cores: Mask) {
   each_core(cores, core => { @threads[core] -= 1 })
 }

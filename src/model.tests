@@ -88,10 +88,30 @@ pub fn season_world() -> World {
   World { machine: Machine { cores: 16, quantum: 10_000, switch: 100 }, jobs }
 }
 
-// `cores` has each thread's core, and `done` what it has computed since the last barrier.
+// Gives most of the jobs a spin limit. Some are just what the fastest thread waits for the slowest,
+// or a microsecond less, and some take several turns to reach.
+pub fn with_spin_limits(take world: World, edit rng: random.Rng) -> World {
+  for edit job in world.jobs {
+    job.spin_limit = match rng.below(6) {
+      0 => none
+      1 => 0
+      2 => max(job.slowest - job.fastest - rng.below(2), 0)
+      3 => rng.below(3 * world.machine.quantum)
+      else => rng.below(2 * job.slowest)
+    }
+  }
+
+  world
+}
+
+// `cores` has each thread's core, `done` what it has computed since the last barrier, and `spun`
+// how long it has spun since then. `asleep` has the sleepers' cores.
 pub data ModelJob {
   cores: List<Int> = [],
   done: List<Int> = [],
+  spun: List<Int> = [],
+  asleep: List<Int> = [],
+  sleeps: Int = 0,
   passed: Int = 0,
   useful: Int = 0,
   spinning: Int = 0,
@@ -136,6 +156,7 @@ pub fn Model.settle(edit self, job: Int, taken: [Int]) {
     .sorted_by(core => @jobs.count(other => other.finish is none and other.cores.has(core)))
   @jobs[job].cores = by_load[..threads].sorted()
   @jobs[job].done = List.filled(threads, 0)
+  @jobs[job].spun = List.filled(threads, 0)
 }
 
 pub fn Model.assign(edit self, core: Int, job: Int?) {
@@ -163,6 +184,7 @@ pub fn Model.pass_a_microsecond(edit self) {
         job.done[thread] += 1
         job.useful += 1
       } else {
+        job.spun[thread] += 1
         job.spinning += 1
       }
     }
@@ -174,6 +196,7 @@ pub fn Model.pass_a_microsecond(edit self) {
     if job.cores.is_empty() or job.finish is not none { continue }
     if not (every thread, done in job.done { done == work(given, thread) }) { continue }
     job.done.fill(0)
+    job.spun.fill(0)
     job.passed += 1
     if job.passed < given.barriers { continue }
     job.finish = @now
@@ -187,7 +210,7 @@ pub fn Model.expect_outcome(self, outcome: Outcome) {
   for at, job in @jobs {
     actual = outcome.jobs[at]
     expect job.finish == Int(actual.finish)
-    expect (job.useful, job.spinning) == (actual.useful, actual.spinning)
+    expect (job.useful, job.spinning, job.sleeps) == (actual.useful, actual.spinning, actual.sleeps)
   }
 
   expect (@now, @switching, @idle) == (outcome.elapsed, outcome.switching, outcome.idle)

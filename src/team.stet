@@ -31,7 +31,7 @@ pub type Team {
 
   // No running thread has spun for its limit before this. It can be too early, if a thread has been
   // stopped since it was set.
-  earliest_sleep: Int = not_due,
+  pub readonly earliest_sleep: Int = not_due,
 }
 
 // No thread is running at first.
@@ -70,6 +70,9 @@ pub fn Team.stop(edit self, core: Core, now: Micros) {
   thread.left -= worked
   thread.spun += now - thread.since - worked
   @running &= ~masks.only(core)
+
+  // Nobody looks at a team that's off every core, so its time would be left in the past.
+  if @running == 0 { @earliest_sleep = not_due }
   if thread.left > 0 {
     @holding_up |= masks.only(core)
     @opens_at = not_due

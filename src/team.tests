@@ -90,3 +90,11 @@ test "stopping a thread can send its partner to sleep" {
   expect team.earliest_event() == 510
   expect team.fall_asleep(510) == 0b10
 }
+
+test "a team that has been off every core isn't due to sleep in the past" {
+  var team = pair(1, 5)
+  team.start(1, 0, 0)
+  team.stop(1, 4)
+  team.start(1, 100, 101)
+  expect team.earliest_event() == 104
+}
