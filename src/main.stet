@@ -1,4 +1,4 @@
-// gang [FILE] [--cores N] [--quantum TIME] [--switch TIME] [--matrix]
+// gang [FILE] [--cores N] [--quantum TIME] [--switch TIME] [--spin TIME] [--matrix]
 //
 // Exits with 1 for a mistake in the jobs, 2 for a wrong option or input that can't be read, and 3
 // if the report couldn't be written.
@@ -8,29 +8,33 @@ import ./gang
 import ./independent
 import ./jobs { Job, Problem }
 import ./ledger { Ledger, Outcome }
-import ./machine { Machine, OutOfTime, end_of_time }
+import ./machine { Machine, Micros, OutOfTime, end_of_time }
 import ./masks { CoreCount }
 import ./picture { picture }
 import ./report { report }
 
 // Compares gang scheduling with independent scheduling, for the jobs in FILE or on standard input.
 // Each line is NAME THREADS ARRIVAL BARRIERS WORK, as in `pitching 8 0s 5000 1ms..2ms`, where WORK
-// is what the threads compute before each barrier.
+// is what the threads compute before each barrier. A line may end in spin=TIME or spin=forever,
+// which overrides --spin.
 data Options {
   file: cli.FileOrDash?,
   cores: CoreCount = 16,     // how many cores the machine has
   quantum: Duration = 10ms,  // how long a turn is
   switch: Duration = 100us,  // how much of a turn a core loses if it changes threads
+  spin: Duration?,           // how long a thread spins before it sleeps, if not forever
   matrix: Bool,              // draw the matrix each time that it changes
 }
   where switch < quantum, "--switch must be shorter than --quantum",
-    quantum.micros() <= end_of_time, "--quantum can't be more than 1,000 years"
+    quantum.micros() <= end_of_time, "--quantum can't be more than 1,000 years",
+    (spin else 0s).micros() <= end_of_time, "--spin can't be more than 1,000 years"
 
 Options is cli.Cli {
   file as "FILE",
   cores as "-c --cores N",
   quantum as "-q --quantum TIME",
   switch as "-s --switch TIME",
+  spin as "--spin TIME",
   matrix as "-m --matrix"
 }
 
@@ -38,13 +42,16 @@ type BadLine { number: Int, problem: Problem }
 type NoJobs {}
 type LostOutput { cause: io.Error }
 
-fn read_jobs(path: Path?, cores: CoreCount) -> List<Job> {
+fn read_jobs(path: Path?, cores: CoreCount, spin_limit: Micros?) -> List<Job> {
   var found = List<Job>(), number = 0
   io.reader_or_stdin(path).each_line(text => {
     // The reader knows LF and CR LF, but a CR alone ends a line too.
     for line in text.split('\r') {
       number += 1
-      parsed = jobs.parse_line(line, cores) catch problem { fail BadLine { number, problem } }
+      parsed = jobs.parse_line(line, cores, spin_limit) catch problem {
+        fail BadLine { number, problem }
+      }
+
       if parsed is some(job) { found.push(job) }
     }
   })
@@ -93,7 +100,8 @@ fn run(options: Options) {
     switch: options.switch.micros(),
   }
 
-  given = read_jobs(options.file?.path(), machine.cores)
+  spin_limit = options.spin.map(limit => Micros(limit.micros()))
+  given = read_jobs(options.file?.path(), machine.cores, spin_limit)
   ganged = gang_outcome(machine, given, options.matrix)
   print(report(machine, given, ganged, independent_outcome(machine, given)))
 }

@@ -54,6 +54,25 @@ test "turnaround counts from arrival, and a tie is sooner for neither" with scen
   })
 }
 
+test "--spin limits the jobs that have no limit of their own" with scenarios {
+  // The first thread waits 400us at each of the two barriers.
+  cases = [
+    ("", "", 800),
+    ("--spin 0s", "", 0),
+    ("--spin 100us", "", 200),
+    ("--spin 1000y", "", 800),
+    ("", "spin=50us", 100),
+    ("--spin 100us", "spin=50us", 100),
+    ("--spin 100us", "spin=forever", 800),
+  ]
+  with_tool(() => {
+    for (option, field, spinning) in cases {
+      printed = run_command("-c 2 {option}", input: "a 2 0s 2 100us..500us {field}").stdout
+      expect times_of(printed, "spinning") == [800, spinning]
+    }
+  })
+}
+
 // Runs the command on the world's machine and jobs, which it names job0, job1 and so on.
 fn run_on(world: World, options: Str = "") -> CommandResult {
   var input = ""
@@ -248,6 +267,8 @@ test "a mistake in the jobs exits with 1" with scenarios {
   with_tool(() => {
     expect run_command("jobs --cores 1")
       == refusal(1, "line 2: the job has more threads than the machine has cores (see --cores)")
+    expect run_command("", input: "a 2 0s 1 1ms spin=1ms\nb 2 0s 1 1ms spin=soon\n")
+      == refusal(1, "line 2: {Problem.bad_spin.message}")
     expect run_command("", input: "# nothing\n") == refusal(1, "there are no jobs to schedule")
     expect run_command("", input: "late 1 1000y 1 1us")
       == refusal(1, "the jobs wouldn't finish within 1,000 years")
@@ -263,6 +284,10 @@ test "a wrong option or a missing file exits with 2" with scenarios {
       ("--switch=-1us", "--switch has to be a length of time"),
       ("--quantum 100us", "--switch must be shorter than --quantum"),
       ("--quantum 1001y", "--quantum can't be more than 1,000 years"),
+      ("--spin 1500ns", "--spin has to be a length of time"),
+      ("--spin=-1us", "--spin has to be a length of time"),
+      ("--spin forever", "--spin has to be a length of time"),
+      ("--spin 1000y1us", "--spin can't be more than 1,000 years"),
     ] {
       result = run_command("jobs {options}")
       expect result.exit_code == 2 and result.stdout == "" and result.stderr.contains(message)
