@@ -10,20 +10,28 @@ pub fn report(machine: Machine, jobs: [Job], gang: Outcome, independent: Outcome
   proved require gang.jobs.size == jobs.size, independent.jobs.size == jobs.size
 
   [
-    heading(machine, jobs.size),
+    heading(machine, jobs),
     job_table(jobs, gang, independent),
     time_table(gang, independent),
     summary(jobs, gang, independent),
   ].join("\n")
 }
 
-fn heading(machine: Machine, job_count: Int) -> Text {
-  load = "{job_count.with_noun("job", "jobs")} on {machine.cores.with_noun("core", "cores")}"
-  """
+// The report only mentions sleeping if some job has a spin limit.
+fn may_sleep(jobs: [Job]) -> Bool { jobs.any(job => job.spin_limit is not none) }
+
+fn heading(machine: Machine, jobs: [Job]) -> Text {
+  load = "{jobs.size.with_noun("job", "jobs")} on {machine.cores.with_noun("core", "cores")}"
+  var text = """
     {load}. A turn is {short(machine.quantum)}, and a switch takes {short(machine.switch)}.
     Times are in seconds. Spinning and core time are added up over the cores.
 
     """
+  if may_sleep(jobs) {
+    text += "Under independent scheduling, a thread sleeps once it has spun for its job's limit.\n"
+  }
+
+  text
 }
 
 fn job_table(jobs: [Job], gang: Outcome, independent: Outcome) -> Text {
@@ -42,6 +50,15 @@ fn job_table(jobs: [Job], gang: Outcome, independent: Outcome) -> Text {
       seconds(gang.jobs[at].spinning),
       seconds(independent.jobs[at].spinning),
     ])
+  }
+
+  if may_sleep(jobs) {
+    rows[0] += ["Spin", "Independent"]
+    rows[1] += ["limit", "sleeps"]
+    for at, job in jobs {
+      limit = job.spin_limit.map(micros => seconds(micros)) else "forever"
+      rows[2 + at] += [limit, "{independent.jobs[at].sleeps}"]
+    }
   }
 
   aligned(rows)
