@@ -89,7 +89,8 @@ fn Scheduler.end_turn(edit self, core: Core, now: Micros, record: fn(Stint)) {
   @start_next(core, now)
 }
 
-fn Scheduler.start_next(edit self, core: Core, now: Micros) {
+// This runs at every tick, so it's inlined, as are `Team.start`, `Team.stop` and `Ledger.book`.
+inline fn Scheduler.start_next(edit self, core: Core, now: Micros) {
   edit queue = @queues[core]
   while queue.waiting.pop_front() is some(job) {
     edit team = @teams[job] else continue
@@ -111,6 +112,12 @@ fn Scheduler.handle_events(edit self, now: Micros, record: fn(Stint)) {
     job = @queues[unseen.trailing_zeros()].job
     edit team = @teams[job] else panic("a busy core's job hasn't finished")
     unseen &= ~team.running
+    due = team.earliest_event()
+    if due > now {
+      @earliest_event = min(@earliest_event, due)
+      continue
+    }
+
     if team.finish_time() <= now {
       masks.each_core(team.running, core => record(@queues[core].stint(core, now)))
       @busy &= ~team.running
@@ -120,18 +127,15 @@ fn Scheduler.handle_events(edit self, now: Micros, record: fn(Stint)) {
       continue
     }
 
-    if team.earliest_event() <= now {
-      wakers = team.wake(now)
-      if wakers != 0 { woken.push((job, wakers)) }
-      sleepers = team.fall_asleep(now)
-      masks.each_core(sleepers, core => {
-        record(Stint { ..@queues[core].stint(core, now), ends_in_sleep: true })
-      })
+    wakers = team.wake(now)
+    if wakers != 0 { woken.push((job, wakers)) }
+    sleepers = team.fall_asleep(now)
+    masks.each_core(sleepers, core => {
+      record(Stint { ..@queues[core].stint(core, now), ends_in_sleep: true })
+    })
 
-      @busy &= ~sleepers
-      @awake.vacate(sleepers)
-    }
-
+    @busy &= ~sleepers
+    @awake.vacate(sleepers)
     @earliest_event = min(@earliest_event, team.earliest_event())
   }
 

@@ -68,7 +68,7 @@ pub fn Ledger.new(cores: CoreCount, job_count: Size) -> Ledger {
 pub spec fn Ledger.cores(self) -> Int { @booked_until.size }
 
 // Any gap since a core's last stint was idle.
-pub fn Ledger.book(edit self, stint: Stint) {
+pub inline fn Ledger.book(edit self, stint: Stint) {
   claim @cores() == old @cores() and @accounts.size == old @accounts.size
   claim @switching == old @switching + stint.cores.count_ones() * (stint.starts - stint.from)
   claim every job, account in @accounts {

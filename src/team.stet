@@ -49,7 +49,7 @@ pub fn Team.new(job: Job, cores: Mask) -> Team {
 }
 
 // The core begins to switch to its thread at `now`, and the thread runs from `starts`.
-pub fn Team.start(edit self, core: Core, now: Micros, starts: Int) {
+pub inline fn Team.start(edit self, core: Core, now: Micros, starts: Int) {
   @catch_up(now)
   edit thread = @threads[@thread_on(core)]
   thread.since = starts
@@ -62,7 +62,7 @@ pub fn Team.start(edit self, core: Core, now: Micros, starts: Int) {
   @holding_up &= ~masks.only(core)
 }
 
-pub fn Team.stop(edit self, core: Core, now: Micros) {
+pub inline fn Team.stop(edit self, core: Core, now: Micros) {
   @catch_up(now)
   edit thread = @threads[@thread_on(core)]
   if now < thread.since { panic("a thread can't be stopped during its switch") }
