@@ -38,18 +38,13 @@ pub fn audited(world: World, stints: [Stint]) -> ignorable Outcome {
   for stint in stints { ledger.book(stint) }
   outcome = ledger.close(world.jobs)
 
-  by_core = List.filled_by(world.machine.cores, core => {
-    stints.filter(stint => (stint.cores >> core) % 2 == 1)
-  })
-
+  by_core = split_by_core(world.machine, stints)
   var last_finish = 0
   for at, job in world.jobs {
-    threads = by_core
-      .map(served => served.filter(stint => stint.job == at))
-      .filter(own => not own.is_empty())
+    threads = threads_of(at, by_core)
     expect threads.size == job.threads
 
-    finish = last_barrier(job, threads)
+    finish = openings(job, threads)[job.barriers - 1]
     expect threads.all(own => own.all(stint => job.arrival <= stint.from and stint.until <= finish))
     last_finish = max(last_finish, finish)
 
@@ -57,12 +52,86 @@ pub fn audited(world: World, stints: [Stint]) -> ignorable Outcome {
     running = threads.sum(own => own.sum(stint => stint.until - stint.starts))
     booked = outcome.jobs[at]
     expect (booked.finish, booked.useful, booked.spinning) == (finish, useful, running - useful)
+    expect booked.sleeps == threads.sum(own => own.count(stint => stint.ends_in_sleep))
   }
 
   expect outcome.elapsed == last_finish
   expect outcome.switching == by_core.sum(served => served.sum(stint => stint.starts - stint.from))
   expect outcome.idle == by_core.sum(served => idle_time(served, last_finish))
   outcome
+}
+
+fn split_by_core(machine: Machine, stints: [Stint]) -> List<List<Stint>> {
+  List.filled_by(machine.cores, core => stints.filter(stint => (stint.cores >> core) % 2 == 1))
+}
+
+// Returns the stints of each of a job's threads.
+fn threads_of(job: Int, by_core: [List<Stint>]) -> List<List<Stint>> {
+  by_core.map(served => served.filter(stint => stint.job == job)).filter(own => not own.is_empty())
+}
+
+// A stretch of time, which doesn't include `until`.
+data Span { from: Int, until: Int }
+
+// Checks the rules of independent scheduling for spinning, sleeping and waking. Its stints have one
+// core each.
+pub fn audit_sleeping(world: World, stints: [Stint]) {
+  by_core = split_by_core(world.machine, stints)
+  busy = by_core.map(served => busy_spans(served))
+  for at, job in world.jobs {
+    threads = threads_of(at, by_core)
+    barriers = openings(job, threads)
+    for thread, own in threads {
+      // No core is idle while one of its threads is awake and unfinished.
+      core = own[0].cores.trailing_zeros()
+      for awake in awake_spans(job, thread, own, barriers) {
+        span = busy[core][busy[core].partition_point(each => each.from <= awake.from) - 1]
+        expect awake.until <= span.until
+      }
+    }
+  }
+}
+
+// Joins up one core's stints where there's no gap between them.
+fn busy_spans(served: [Stint]) -> List<Span> {
+  var spans = List<Span>()
+  for stint in served {
+    if edit spans.last() is some(span) and span.until == stint.from {
+      span.until = stint.until
+    } else {
+      spans.push(Span { from: stint.from, until: stint.until })
+    }
+  }
+
+  spans
+}
+
+// Returns when a thread should have been awake, having checked how it waited at each barrier.
+fn awake_spans(job: Job, thread: Int, own: [Stint], barriers: [Int]) -> List<Span> {
+  limit = job.spin_limit else Int.max_value()
+  var spans = List<Span>(), to_come = Deque.of(own), opened = 0, wakes: Int = job.arrival
+  for opens in barriers {
+    reached = done_at(edit to_come, opened, work(job, thread))
+    var spun = 0
+    for stint in to_come {
+      if stint.from >= opens { break }
+      expect wakes <= stint.from  // A sleeper uses no core.
+      spun += max(min(stint.until, opens) - max(stint.starts, reached), 0)
+      expect spun <= limit
+      if spun == limit and stint.until < opens {
+        expect stint.ends_in_sleep
+        spans.push(Span { from: wakes, until: stint.until })
+        wakes = opens
+      }
+    }
+
+    opened = opens
+  }
+
+  // So it never slept at any other time, such as before its limit or at an open barrier.
+  expect spans.size == own.count(stint => stint.ends_in_sleep)
+  if wakes < opened { spans.push(Span { from: wakes, until: opened }) }
+  spans
 }
 
 // Adds up the gaps between one core's stints, which mustn't overlap.
@@ -77,20 +146,21 @@ fn idle_time(served: [Stint], end: Int) -> Int {
   idle + end - free_from
 }
 
-// Returns when the job's last barrier opens, given each thread's stints. No thread starts on its
-// next piece of work until they have all finished the last.
-fn last_barrier(job: Job, threads: [List<Stint>]) -> Int {
-  var opened = 0, to_come = threads.map(own => Deque.of(own))
+// Returns when each of the job's barriers opens, given each thread's stints. No thread starts on
+// its next piece of work until they have all finished the last.
+fn openings(job: Job, threads: [List<Stint>]) -> List<Int> {
+  var times = List<Int>(), to_come = threads.map(own => Deque.of(own))
   for _ in 0..job.barriers {
+    opened = times.last() else 0
     var latest = 0
     for thread, edit own in to_come {
       latest = max(latest, done_at(edit own, opened, work(job, thread)))
     }
 
-    opened = latest
+    times.push(latest)
   }
 
-  opened
+  times
 }
 
 // Returns when a thread has done this much work since `from`, and drops the stints that it used up.

@@ -1,5 +1,5 @@
 import random
-import ./audit { audited, full_size_world }
+import ./audit { audit_sleeping, audited, full_size_world }
 import ./ledger { Ledger, Outcome }
 import ./machine { OutOfTime, end_of_time }
 import ./model {
@@ -200,4 +200,32 @@ test "at full size, the audit passes" (seed: u32) {
   world = full_size_world(edit rng)
   simulate(world.machine, world.jobs, stint => stints.push(stint))
   audited(world, stints)
+}
+
+fn audit_with_sleeping(world: World) {
+  var stints = List<Stint>()
+  simulate(world.machine, world.jobs, stint => stints.push(stint))
+  audited(world, stints)
+  audit_sleeping(world, stints)
+}
+
+test "threads sleep just at their limit, and no wake-up is lost" (seed: u32) {
+  var rng = random.new(seed)
+  for world in [random_world(edit rng), long_world(edit rng), crowded_world(edit rng)] {
+    audit_with_sleeping(with_spin_limits(world, edit rng))
+  }
+}
+
+// Every sleep ends a stint, so these jobs have a tenth as many barriers as usual.
+test "threads sleep and wake by the rules when their times are of full size" (seed: u32) {
+  var rng = random.new(seed), world = full_size_world(edit rng)
+  for edit job in world.jobs { job.barriers /= 10 }
+  audit_with_sleeping(with_spin_limits(world, edit rng))
+}
+
+test "a limit that's never reached changes nothing" (seed: u32) {
+  var rng = random.new(seed)
+  world = full_size_world(edit rng)
+  patient = world.jobs.map(given => Job { ..given, spin_limit: end_of_time })
+  expect outcome_of(world.machine, patient) == outcome_of(world.machine, world.jobs)
 }
