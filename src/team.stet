@@ -13,10 +13,30 @@ pub const not_due = Int.max_value()
 // `left` is the work that remains before the next barrier, and `spun` is how long the thread has
 // spun there. If it's running, both are as they were at `since`, which is in the future while its
 // core is still switching to it.
-type Thread { work: Micros, left: Micros, spun: Int = 0, since: Int = 0 }
+type Thread { work: Micros, left: Micros, spun: Micros = 0, since: Size = 0 }
 
 // Returns when a running thread will have spun for this long, if its barrier stays shut.
 inline fn Thread.sleep_time(self, limit: Micros) -> Int { @since + @left + limit - @spun }
+
+// The thread's barrier has to have stayed shut.
+inline fn Thread.run_until(edit self, now: Micros) {
+  // Each microsecond goes on work or else on spinning, and the work comes first.
+  claim (old @left - @left) + (@spun - old @spun) == now - old @since
+  claim @left <= old @left and @spun >= old @spun and (@spun == old @spun or @left == 0)
+
+  // Its time to sleep is just when it's waiting at the barrier, and has spun for its limit.
+  claim every limit: Micros {
+    due = (old self).sleep_time(limit)
+    if old @spun <= limit {
+      (@spun <= limit) == (now <= due) and (@left == 0 and @spun == limit) == (now == due)
+    }
+  }
+
+  if now < @since { panic("a thread can't be stopped during its switch") }
+  worked = min(now - @since, @left)
+  @left -= worked
+  @spun += now - @since - worked
+}
 
 pub type Team {
   pub readonly cores: Mask,
@@ -65,10 +85,7 @@ pub inline fn Team.start(edit self, core: Core, now: Micros, starts: Int) {
 pub inline fn Team.stop(edit self, core: Core, now: Micros) {
   @catch_up(now)
   edit thread = @threads[@thread_on(core)]
-  if now < thread.since { panic("a thread can't be stopped during its switch") }
-  worked = min(now - thread.since, thread.left)
-  thread.left -= worked
-  thread.spun += now - thread.since - worked
+  thread.run_until(now)
   @running &= ~masks.only(core)
 
   // Nobody looks at a team that's off every core, so its time would be left in the past.
@@ -88,6 +105,8 @@ pub fn Team.wake(edit self, now: Micros) -> Mask {
 // Stops the threads that have spun for their limit, and returns their cores. A barrier that opens
 // now is passed first, so nobody sleeps at it.
 pub fn Team.fall_asleep(edit self, now: Micros) -> Mask {
+  claim result == 0 or @opens_at > now  // Nobody falls asleep at an open barrier.
+
   limit = @spin_limit else return 0
   @catch_up(now)
   var sleepers: Mask = 0
@@ -140,7 +159,7 @@ inline fn Team.catch_up(edit self, now: Micros) {
 }
 
 fn Team.pass_barrier(edit self, now: Micros) {
-  var opened = @opens_at, passed = 1
+  var opened: Size = @opens_at, passed = 1
   if @running == @cores and @threads.all(thread => thread.since <= opened) {
     passed += (now - opened) / @slowest
     opened += (passed - 1) * @slowest
