@@ -2,7 +2,7 @@
 import random
 import server/scenarios { CommandResult, run_command }
 import ./audit { full_size_world }
-import ./model { World, random_world }
+import ./model { World, random_world, with_spin_limits }
 
 // Both need the whole of a two-core machine.
 const two_jobs = "# A comment\npitching 2 0s 4 2ms..4ms\n\nfielding 2 0s 10 1ms\n"
@@ -290,7 +290,8 @@ fn run_on(world: World, options: Str = "") -> CommandResult {
   var input = ""
   for at, job in world.jobs {
     work = "{job.fastest}us..{job.slowest}us"
-    input.add("job{at} {job.threads} {job.arrival}us {job.barriers} {work}\n")
+    spin = job.spin_limit.map(limit => " spin={limit}us") else ""
+    input.add("job{at} {job.threads} {job.arrival}us {job.barriers} {work}{spin}\n")
   }
 
   Machine { cores, quantum, switch } = world.machine
@@ -313,6 +314,16 @@ test "the printed times add up to the cores asked for, until the last job's fini
     with scenarios {
   var rng = random.new(seed)
   world = if rng.below(2) == 0 { random_world(edit rng) } else { full_size_world(edit rng) }
+  expect_times_add_up(world)
+}
+
+test "the printed times add up when threads sleep" (seed: u32) with scenarios {
+  var rng = random.new(seed)
+  world = random_world(edit rng)
+  expect_times_add_up(with_spin_limits(world, edit rng))
+}
+
+fn expect_times_add_up(world: World) {
   outcomes = [
     gang_outcome(world.machine, world.jobs, false),
     independent_outcome(world.machine, world.jobs),
@@ -347,10 +358,20 @@ fn postponed(world: World, delay: Int) -> World {
   }
 }
 
-// A delay of whole quanta keeps the cores' timers in step, and so changes nothing else.
 test "a run is refused just if it would outlast the clock" (seed: u32) with scenarios {
   var rng = random.new(seed)
+  expect_refused_just_past_the_clock(random_world(edit rng))
+}
+
+test "a run with sleepers is refused just if it would outlast the clock" (seed: u32)
+    with scenarios {
+  var rng = random.new(seed)
   world = random_world(edit rng)
+  expect_refused_just_past_the_clock(with_spin_limits(world, edit rng))
+}
+
+// A delay of whole quanta keeps the cores' timers in step, and so changes nothing else.
+fn expect_refused_just_past_the_clock(world: World) {
   quantum = world.machine.quantum
   with_tool(() => {
     finishes = times_of(report_on(world), "Last finish")

@@ -3,9 +3,10 @@
 set -eu
 
 # Checks that the report has every job, that both schedulers did the work that was asked for, given
-# in microseconds, and that their four kinds of time make up all that the cores had.
+# in microseconds, and that their four kinds of time make up all that the cores had. A third
+# argument is a spin limit.
 check() {
-  "$PROGRAM" --cores 64 "$1" > report
+  "$PROGRAM" --cores 64 ${3:+--spin "$3"} "$1" > report
   awk -v jobs="$(wc -l < "$1")" -v work="$2" '
     function micros(text) { sub(/\./, "", text); return text + 0 }
     /^job[0-9]/ { listed++ }
@@ -32,3 +33,10 @@ check stream $((1000 * 2080 * 20 * 2000))
 # 10,000 jobs at once, each of which leaves holes that no other can fill.
 awk 'BEGIN { for (i = 0; i < 10000; i++) print "job" i, "33 0s 1 500ms" }' > backlog
 check backlog $((10000 * 33 * 500000))
+
+# Eight models of a minute each, whose threads sleep millions of times.
+sed 's/s 600000 /00ms 60000 /' models > sleepers
+check sleepers $((288 * 60000 * 1000)) 100us
+
+# The 10,000 jobs again, with threads that sleep as soon as they have to wait.
+check backlog $((10000 * 33 * 500000)) 0s
