@@ -35,22 +35,55 @@ Jobs done sooner          6            0
 
 A job's turnaround runs from its arrival to its finish.
 
+Those threads spin for as long as it takes. Many real models spin briefly and then sleep, which
+closes most of the gap on the same morning:
+
+    tmp/main season.jobs --spin 100us
+
+```text
+6 jobs on 16 cores. A turn is 10ms, and a switch takes 100µs.
+Times are in seconds. Spinning and core time are added up over the cores.
+Under independent scheduling, a thread sleeps once it has spun for its job's limit.
+
+                                     Needs       Gang  Independent      Gang  Independent      Spin  Independent
+Job           Threads   Arrives      alone     finish       finish  spinning     spinning     limit       sleeps
+playoff-odds       16  0.000000   8.000000  23.240900    27.571558  6.420000     5.915127  0.000100        58426
+pitching           10  0.000000  12.000000  31.303200    35.062111  6.048000     8.630574  0.000100        58821
+bullpen             6  0.000000   6.000000  14.160600    19.077800  0.000000     1.188466  0.000100        10404
+fielding            8  2.000000  10.000000  29.292000    18.362745  8.006000     1.389262  0.000100        13643
+baserunning         4  5.000000  10.000000  31.292000    30.416825  0.000000     2.107713  0.000100        19601
+scouting            1  5.000000  12.000000  26.201800    26.015086  0.000000     0.000000  0.000100            0
+
+Core time        Gang          Independent
+useful     395.526000   79.0%   395.526000   70.5%
+spinning    20.474000    4.1%    19.231142    3.4%
+switching    4.084100    0.8%    17.787200    3.2%
+idle        80.767100   16.1%   128.449434   22.9%
+total      500.851200  100.0%   560.993776  100.0%
+
+                       Gang  Independent
+Last finish       31.303200    35.062111
+Mean turnaround   23.915083    24.084354
+Jobs done sooner          3            3
+```
+
 ## Jobs
 Give a file, or standard input, with a line for each job. `#` begins a comment.
 
     # NAME     THREADS  ARRIVAL  BARRIERS  WORK
     pitching   10       0s       12000     900us..1ms
-    bullpen    6        1.5s     3000      2ms
+    bullpen    6        1.5s     3000      2ms         spin=50us
 
 Each thread computes for WORK and then waits at a barrier for the others, BARRIERS times over. A
 range spreads the threads evenly from the fastest to the slowest. Times are written like `250us`,
-`1.5s` or `1h30m`.
+`1.5s` or `1h30m`. A line may end in `spin=TIME` or `spin=forever`, which overrides `--spin`.
 
 | Option | | Default |
 |-|-|-|
 | `-c`, `--cores N` | How many cores the machine has, from 1 to 64 | 16 |
 | `-q`, `--quantum TIME` | How long a turn is | 10ms |
 | `-s`, `--switch TIME` | How much of a turn a core loses if it changes threads | 100us |
+| `--spin TIME` | How long a thread spins at a barrier before it sleeps, from 0s to 1,000 years | forever |
 | `-m`, `--matrix` | Draw the matrix each time that it changes | |
 
 It exits with 1 for a mistake in the jobs, 2 for a wrong option or a file that can't be read, and 3
@@ -72,12 +105,28 @@ At 2.000000
 ```
 
 **Independent scheduling** puts a job's threads on the least loaded cores, and each core then takes
-turns among its threads by its own timer. NOTES.md has the finer rules of both.
+turns among its threads by its own timer. A thread that has spun at one barrier for its job's limit
+sleeps, which frees its core. When the barrier opens, it joins the back of that core's queue. Under
+gang scheduling nobody sleeps. NOTES.md has the finer rules of both.
 
+## How long a run takes
 A run's time depends on how many turns there are. An hour of a crowded 64-core machine takes about a
 second, and so does a day of one job alone. Those are simulated hours: independent scheduling can
 stretch four one-minute jobs with a barrier every 10us over 15 hours. Time also grows with the square
 of the number of jobs that wait at once, so 10,000 of them can take 40 seconds.
+
+If threads sleep, a run also takes longer the more barriers it has, since every sleep is simulated.
+A million sleeps take from 0.04 to 0.4 seconds. These were measured, all but the first on 64 cores:
+
+| Jobs | `--spin` | Sleeps | Time |
+|-|-|-:|-:|
+| The sample morning | 100us | 161,000 | 0.02 s |
+| One of 64 threads, with 100,000 barriers and WORK of `100us..1ms` | 10us | 6.3 million | 1.5 s |
+| One of 2 threads, with 10 million barriers and the same WORK | 10us | 10 million | 3.3 s |
+| A crowded hour: eight of 8 to 64 threads, each with 600,000 barriers 1ms apart | 100us | 153 million | 18 s |
+
+At that rate, a day of one 64-thread job that sleeps at a barrier every 100us would take hours. A job
+that has its cores to itself, and never waits for longer than its limit, is as quick as with no limit.
 
 ## What's proved
 **The matrix,** after every change to it (src/matrix.stet and src/row.stet):
@@ -101,24 +150,37 @@ in src/history.stet):
 - Useful, spinning, switching and idle time add up exactly to the machine's number of cores times the
   last job's finish. A job's finish is the end of the last time that's booked to it.
 - Whatever is booked counts in full, as switching or as its own job's running time. A job's useful
-  time is its threads' work, and the rest of its running time is spinning.
+  time is its threads' work, and the rest of its running time is spinning. Each sleep that's booked
+  counts once, for its own job.
+
+**Two steps of sleeping,** under independent scheduling (src/team.stet):
+- When a thread is stopped, the time that it has run at its barrier counts as work until that's done,
+  and then as spinning. The time that's worked out for it to sleep is just when that count reaches
+  its limit.
+- When a thread falls asleep, its barrier is shut, going by the time that's worked out for it to open.
 
 **Where the proofs stop.** They cover runs that reach their end. They don't rule out a crash, or a
 run that's wrongly refused as longer than 1,000 years. Nothing is proved about when independent
-scheduling runs a thread, or that either scheduler's turns reach the accounts.
+scheduling runs, stops or wakes a thread, or that either scheduler's turns reach the accounts.
 
 **Checked on every run,** under both schedulers: no core is booked twice for the same moment, and no
-job finishes with its threads having run, in all, for less than their work.
+job finishes with its threads having run, in all, for less than their work. Under independent
+scheduling, no job passes a barrier with one of its threads left asleep.
 
 **Only tested:**
 - Which row and cores a job gets, who fills a hole, when a turn begins, and when a core pays for a
-  switch. So each finishing time, and how the total splits, is only tested too, as is all of
-  independent scheduling. Both schedulers are compared with a model that steps one microsecond at a
+  switch. So each finishing time, and how the total splits, is only tested too, as is the rest
+  of independent scheduling. Both schedulers are compared with a model that steps one microsecond at a
   time (src/model.tests). Its worlds have up to 90 jobs on up to 64 cores, or a few jobs with
   hundreds of barriers each.
 - That no thread passes a barrier early, and that a gang never spins for an absent partner. Beside
   the model, an audit replays both schedulers a barrier at a time (src/audit.tests), on jobs with
   thousands of barriers and turns from milliseconds to hours.
+- That no thread spins for longer than its limit or sleeps before it, that a sleeper uses no core, and
+  that no core is idle while one of its threads is awake. The model has these rules, and the audit
+  checks them by itself, on jobs with up to hundreds of barriers.
+- That spin limits change nothing under gang scheduling, and that a limit that's never reached changes
+  no time. That jobs without limits run no slower than before there were any was only measured.
 - That a range of work is spread evenly over the threads. It's proved only that each thread's work is
   in the range, and that one has the top of it.
 - That a run is refused just if it would outlast the clock.
