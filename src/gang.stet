@@ -43,7 +43,7 @@ pub fn simulate<E>(
   var progress = jobs.map(job => Progress { left: job.time_alone() })
   var arrivals = Deque.of(in_arrival_order(jobs))
   spec var turns = List<Turn>()
-  proof history.starts_right(machine, jobs, matrix.rows)
+  proof history.starts_right(machine, jobs, matrix.rows)  // An empty history breaks no rule.
   loop {
     // Each job is still to come, in the matrix, or finished.
     invariant matrix.all_cores == masks.first(machine.cores) and have_arrived(matrix, jobs, now)
@@ -52,7 +52,7 @@ pub fn simulate<E>(
 
     // The claims above hold of the turns so far.
     invariant has_recorded_turns(turns)
-    invariant every past in turns { history.fills_its_holes(past) }
+    invariant every past in turns { history.fills_its_holes(past) }  // No turn left easy room.
     invariant history.is_right_so_far(turns, machine, jobs, matrix.rows, now)
     decreases end_of_time - now
 
