@@ -1,14 +1,18 @@
 # Notes
 
 ## Open questions
-None.
+- Should a rounded "Core time" column still add up? `--decimals` asks for each time to be rounded to
+  the nearest, but then 0.4 useful and 0.4 idle would print as 0 and 0, with a total of 1. SPEC.md says
+  that they add up exactly (rule 4), so that wins, in just the columns where the two clash. See "The
+  report" below for how.
 
 ## Rules that must always hold
 1. A job's threads always start and stop their turns together, under gang scheduling.
 2. No core serves two threads at once.
 3. Every occupied row gets a turn in each rotation. No arrival or merge puts a job's turn off, and
    only its own finish cuts it short.
-4. Useful, spinning, switching and idle time add up exactly to the machine's total.
+4. Useful, spinning, switching and idle time add up exactly to the machine's total. They do as printed
+   too, with any number of decimals.
 5. No thread passes a barrier before the slowest of its job gets there.
 6. Every job finishes, having done exactly its work, and none runs before it arrives.
 7. Gang scheduling leaves no easy room unused: no two rows could merge, and no waiting job would fit
@@ -20,6 +24,9 @@ None.
 10. Under independent scheduling, no wake-up is lost. A thread sleeps only while its barrier is shut,
     and uses no core meanwhile. No core is idle while one of its threads is awake and unfinished.
 11. If every job spins forever, spin limits change nothing in the output, and cost no time.
+12. `--decimals` only changes how times are printed, and never what is simulated.
+13. A printed time is less than one unit of its last place away from the exact time.
+14. With six decimals, which is the default, no printed time is changed by rounding.
 
 ## Other rules
 Input
@@ -71,8 +78,18 @@ Independent scheduling
 
 The report
 - Shares are rounded to a tenth of a percent, so they may not add up to 100. The times always do.
+- A time is rounded to the nearest, and a half goes up. It has exactly `--decimals` decimals, and no
+  point if that's 0. The heading isn't rounded, and nor is the "Spin limit" column.
+- The one exception is a "Core time" column that wouldn't then add up. Its total is still the nearest,
+  and as few of the other four as it takes are rounded the other way: those closest to a half. In a tie,
+  the higher row gets the larger figure. So the two useful times, though equal, can print a unit apart.
+- Other figures that agree exactly may not once they're rounded, such as the total and the cores times
+  the last finish, or the jobs' spinning and its sum.
+- The shares, the mean turnaround and "Jobs done sooner" come from the exact times, so a job can be
+  done sooner though its two finishes print alike.
 - The line and the two columns about sleeping appear if any job has a limit, even if nobody sleeps.
   They don't if every line overrides `--spin` with `spin=forever`.
 - "Independent sleeps" counts each thread that falls asleep, at the last barrier too.
 - The mean turnaround is rounded down to a microsecond.
 - `--matrix` draws "no jobs" whenever the last job leaves the matrix and none has arrived to follow it.
+- `--matrix` draws the same pictures with any number of decimals, even if two then show the same time.
