@@ -1,4 +1,4 @@
-// gang [FILE] [--cores N] [--quantum TIME] [--switch TIME] [--spin TIME] [--matrix]
+// gang [FILE] [--cores N] [--quantum TIME] [--switch TIME] [--spin TIME] [--matrix] [--decimals N]
 //
 // Exits with 1 for a mistake in the jobs, 2 for a wrong option or input that can't be read, and 3
 // if the report couldn't be written.
@@ -12,6 +12,7 @@ import ./machine { Machine, Micros, OutOfTime, end_of_time }
 import ./masks { CoreCount }
 import ./picture { picture }
 import ./report { report }
+import ./rounding { Decimals, all_decimals }
 
 // Compares gang scheduling with independent scheduling, for the jobs in FILE or on standard input.
 // Each line is NAME THREADS ARRIVAL BARRIERS WORK, as in `pitching 8 0s 5000 1ms..2ms`, where WORK
@@ -19,11 +20,12 @@ import ./report { report }
 // which overrides --spin.
 data Options {
   file: cli.FileOrDash?,
-  cores: CoreCount = 16,     // how many cores the machine has
-  quantum: Duration = 10ms,  // how long a turn is
-  switch: Duration = 100us,  // how much of a turn a core loses if it changes threads
-  spin: Duration?,           // how long a thread spins before it sleeps, if not forever
-  matrix: Bool,              // draw the matrix each time that it changes
+  cores: CoreCount = 16,              // how many cores the machine has
+  quantum: Duration = 10ms,           // how long a turn is
+  switch: Duration = 100us,           // how much of a turn a core loses if it changes threads
+  spin: Duration?,                    // how long a thread spins before it sleeps, if not forever
+  matrix: Bool,                       // draw the matrix each time that it changes
+  decimals: Decimals = all_decimals,  // how many decimals a time is printed with
 }
   where switch < quantum, "--switch must be shorter than --quantum",
     quantum.micros() <= end_of_time, "--quantum can't be more than 1,000 years",
@@ -35,7 +37,8 @@ Options is cli.Cli {
   quantum as "-q --quantum TIME",
   switch as "-s --switch TIME",
   spin as "--spin TIME",
-  matrix as "-m --matrix"
+  matrix as "-m --matrix",
+  decimals as "-d --decimals N"
 }
 
 type BadLine { number: Int, problem: Problem }
@@ -64,7 +67,12 @@ fn print(text: Str) {
   io.write_stdout(text) catch cause { fail LostOutput { cause } }
 }
 
-fn gang_outcome(machine: Machine, given: [Job], draws_matrix: Bool) -> Outcome {
+fn gang_outcome(
+  machine: Machine,
+  given: [Job],
+  draws_matrix: Bool,
+  decimals: Decimals = all_decimals,
+) -> Outcome {
   claim if succeeds {
     result.cores == machine.cores and result.jobs.size == given.size
   }
@@ -76,7 +84,7 @@ fn gang_outcome(machine: Machine, given: [Job], draws_matrix: Bool) -> Outcome {
     (now, matrix) => {
       if not draws_matrix or matrix.changes == changes_drawn { return }
       changes_drawn = matrix.changes
-      print(picture(now, matrix, given, machine.cores))
+      print(picture(now, matrix, given, machine.cores, decimals))
     },
     stint => ledger.book(stint),
   )
@@ -102,8 +110,8 @@ fn run(options: Options) {
 
   spin_limit = options.spin.map(limit => Micros(limit.micros()))
   given = read_jobs(options.file?.path(), machine.cores, spin_limit)
-  ganged = gang_outcome(machine, given, options.matrix)
-  print(report(machine, given, ganged, independent_outcome(machine, given)))
+  ganged = gang_outcome(machine, given, options.matrix, options.decimals)
+  print(report(machine, given, ganged, independent_outcome(machine, given), options.decimals))
 }
 
 fn main() -> u8 {

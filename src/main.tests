@@ -285,6 +285,189 @@ test "the report says nothing of sleeping if every job spins forever" with scena
   expect_report("--cores 2 --spin 100us", input, expected)
 }
 
+test "the sample morning, with one decimal" with scenarios {
+  input = """
+    playoff-odds 16 0s 4000 1800us..2ms
+    pitching 10 0s 12000 900us..1ms
+    bullpen 6 0s 3000 2ms
+    fielding 8 2s 2000 4ms..5ms
+    baserunning 4 5s 20000 500us
+    scouting 1 5s 1 12s
+    """
+  expected = """
+    6 jobs on 16 cores. A turn is 10ms, and a switch takes 100µs.
+    Times are in seconds. Spinning and core time are added up over the cores.
+
+                                    Needs    Gang  Independent      Gang  Independent
+    Job           Threads  Arrives  alone  finish       finish  spinning     spinning
+    playoff-odds       16      0.0    8.0    23.2         53.3       6.4        289.0
+    pitching           10      0.0   12.0    31.3         61.3       6.0        174.1
+    bullpen             6      0.0    6.0    14.2         25.0       0.0         28.3
+    fielding            8      2.0   10.0    29.3         32.9       8.0          9.6
+    baserunning         4      5.0   10.0    31.3         51.0       0.0         29.3
+    scouting            1      5.0   12.0    26.2         35.9       0.0          0.0
+
+    Core time   Gang          Independent
+    useful     395.5   79.0%        395.5   40.3%
+    spinning    20.5    4.1%        530.4   54.0%
+    switching    4.1    0.8%          7.5    0.8%
+    idle        80.8   16.1%         48.0    4.9%
+    total      500.9  100.0%        981.4  100.0%
+
+                      Gang  Independent
+    Last finish       31.3         61.3
+    Mean turnaround   23.9         41.3
+    Jobs done sooner     6            0
+
+    """
+  expect_report("--decimals 1", input, expected)
+}
+
+test "with no decimals there's no point, and a half goes up" with scenarios {
+  input = "odds 1 0s 1 499999us\nbullpen 1 2.5s 6 1.2s\n"
+  expected = """
+    2 jobs on 1 core. A turn is 10ms, and a switch takes 0s.
+    Times are in seconds. Spinning and core time are added up over the cores.
+
+                               Needs    Gang  Independent      Gang  Independent
+    Job      Threads  Arrives  alone  finish       finish  spinning     spinning
+    odds           1        0      0       0            0         0            0
+    bullpen        1        3      7      10           10         0            0
+
+    Core time  Gang          Independent
+    useful        8   79.4%            8   79.4%
+    spinning      0    0.0%            0    0.0%
+    switching     0    0.0%            0    0.0%
+    idle          2   20.6%            2   20.6%
+    total        10  100.0%           10  100.0%
+
+                      Gang  Independent
+    Last finish         10           10
+    Mean turnaround      4            4
+    Jobs done sooner     0            0
+
+    """
+  expect_report("--cores 1 --switch 0s -d 0", input, expected)
+}
+
+test "a spin limit keeps its six decimals" with scenarios {
+  input = "pitching 2 0s 1000 1ms..3ms spin=100us\nscouting 1 4s 1 998ms\n"
+  expected = """
+    2 jobs on 2 cores. A turn is 10ms, and a switch takes 100µs.
+    Times are in seconds. Spinning and core time are added up over the cores.
+    Under independent scheduling, a thread sleeps once it has spun for its job's limit.
+
+                                Needs    Gang  Independent      Gang  Independent      Spin  Independent
+    Job       Threads  Arrives  alone  finish       finish  spinning     spinning     limit       sleeps
+    pitching        2     0.00   3.00    3.00         3.00      2.00         0.10  0.000100         1000
+    scouting        1     4.00   1.00    5.00         5.00      0.00         0.00   forever            0
+
+    Core time   Gang          Independent
+    useful      5.00   50.0%         5.00   50.0%
+    spinning    2.00   20.0%         0.10    1.0%
+    switching   0.00    0.0%         0.10    1.0%
+    idle        3.00   30.0%         4.80   48.0%
+    total      10.00  100.0%        10.00  100.0%
+
+                      Gang  Independent
+    Last finish       5.00         5.00
+    Mean turnaround   2.00         2.00
+    Jobs done sooner     0            0
+
+    """
+  expect_report("--cores 2 --decimals 2", input, expected)
+}
+
+test "pictures may show the same time, and a job be sooner by less than is printed" with scenarios {
+  input = "odds 4 0s 100 2ms\nbullpen 2 15ms 5 1ms\n"
+  expected = """
+    At 0.0
+      row 1  ####  odds
+
+    At 0.0
+      row 1  ####  odds
+      row 2  ##..  bullpen
+
+    At 0.0
+      row 1  ####  odds
+
+    At 0.2
+      no jobs
+
+    2 jobs on 4 cores. A turn is 10ms, and a switch takes 100µs.
+    Times are in seconds. Spinning and core time are added up over the cores.
+
+                               Needs    Gang  Independent      Gang  Independent
+    Job      Threads  Arrives  alone  finish       finish  spinning     spinning
+    odds           4      0.0    0.2     0.2          0.2       0.0          0.0
+    bullpen        2      0.0    0.0     0.0          0.0       0.0          0.0
+
+    Core time  Gang          Independent
+    useful      0.8   98.6%          0.8   97.4%
+    spinning    0.0    0.0%          0.0    2.5%
+    switching   0.0    0.1%          0.0    0.1%
+    idle        0.0    1.2%          0.0    0.0%
+    total       0.8  100.0%          0.8  100.0%
+
+                      Gang  Independent
+    Last finish        0.2          0.2
+    Mean turnaround    0.1          0.1
+    Jobs done sooner     1            1
+
+    """
+  expect_report("--cores 4 --matrix --decimals 1", input, expected)
+}
+
+test "six decimals print a time in full" with scenarios {
+  input = "fielding 2 1ms 3 1ms..3ms\n"
+  expected = """
+    1 job on 2 cores. A turn is 10ms, and a switch takes 100µs.
+    Times are in seconds. Spinning and core time are added up over the cores.
+
+                                    Needs      Gang  Independent      Gang  Independent
+    Job       Threads   Arrives     alone    finish       finish  spinning     spinning
+    fielding        2  0.001000  0.009000  0.010100     0.010100  0.006000     0.006000
+
+    Core time      Gang          Independent
+    useful     0.012000   59.4%     0.012000   59.4%
+    spinning   0.006000   29.7%     0.006000   29.7%
+    switching  0.000200    1.0%     0.000200    1.0%
+    idle       0.002000    9.9%     0.002000    9.9%
+    total      0.020200  100.0%     0.020200  100.0%
+
+                          Gang  Independent
+    Last finish       0.010100     0.010100
+    Mean turnaround   0.009100     0.009100
+    Jobs done sooner         0            0
+
+    """
+  expect_report("--cores 2 --decimals 6", input, expected)
+}
+
+test "a column adds up even where the nearest times wouldn't" with scenarios {
+  with_tool(() => {
+    // 0.4 useful and 0.4 idle would both go down, and their total up.
+    short = run_command("-c 1 -s 0s -d 0", input: "a 1 400ms 1 400ms").stdout
+    expect short.contains("""
+      useful        1   50.0%            1   50.0%
+      spinning      0    0.0%            0    0.0%
+      switching     0    0.0%            0    0.0%
+      idle          0   50.0%            0   50.0%
+      total         1  100.0%            1  100.0%
+      """)
+
+    // 0.55 useful and 0.75 idle would both go up, and their total down.
+    over = run_command("-c 1 -s 0s -d 0", input: "a 1 750ms 1 550ms").stdout
+    expect over.contains("""
+      useful        0   42.3%            0   42.3%
+      spinning      0    0.0%            0    0.0%
+      switching     0    0.0%            0    0.0%
+      idle          1   57.7%            1   57.7%
+      total         1  100.0%            1  100.0%
+      """)
+  })
+}
+
 // Runs the command on the world's machine and jobs, which it names job0, job1 and so on.
 fn run_on(world: World, options: Str = "") -> CommandResult {
   var input = ""
@@ -521,6 +704,11 @@ test "a wrong option or a missing file exits with 2" with scenarios {
       ("--spin=-1us", "--spin has to be a length of time"),
       ("--spin forever", "--spin has to be a length of time"),
       ("--spin 1000y1us", "--spin can't be more than 1,000 years"),
+      ("--decimals 7", "--decimals must be 0 to 6"),
+      ("--decimals -1", "--decimals must be 0 to 6"),
+      ("--decimals 1.5", "--decimals has to be an integer"),
+      ("-d 7", "--decimals must be 0 to 6"),
+      ("-d two", "--decimals has to be an integer"),
     ] {
       result = run_command("jobs {options}")
       expect result.exit_code == 2 and result.stdout == "" and result.stderr.contains(message)

@@ -5,11 +5,18 @@ import ./machine { Micros }
 import ./masks { CoreCount, Mask }
 import ./matrix { Matrix }
 import ./report { seconds }
+import ./rounding { Decimals }
 import ./row { Row }
 
 // The rows are in the order of their turns. A job is drawn with # in its own row, and with + where
 // it fills a hole.
-pub fn picture(now: Micros, matrix: Matrix, jobs: [Job], cores: CoreCount) -> Text {
+pub fn picture(
+  now: Micros,
+  matrix: Matrix,
+  jobs: [Job],
+  cores: CoreCount,
+  decimals: Decimals,
+) -> Text {
   var lines = List<List<Text>>(), ahead = copy matrix, turn = Row.new()
   for at, row in matrix.rows {
     ahead.line_up(edit turn)
@@ -22,7 +29,7 @@ pub fn picture(now: Micros, matrix: Matrix, jobs: [Job], cores: CoreCount) -> Te
   }
 
   if matrix.rows.is_empty() { lines.push(["  no jobs"]) }
-  "At {seconds(now)}\n{unicode.format_table(lines, [])}\n"
+  "At {seconds(now, decimals)}\n{unicode.format_table(lines, [])}\n"
 }
 
 fn drawn(mask: Mask, cores: CoreCount, mark: Str) -> Text {

@@ -1,4 +1,5 @@
-// Lays out what the simulations found. Times are printed in full, so the columns add up exactly.
+// Lays out what the simulations found. Everything is worked out from the exact times, which are
+// only rounded as they're printed.
 import time
 import unicode { Align }
 import ./jobs { Job }
@@ -6,15 +7,21 @@ import ./ledger { CoreTime, Outcome }
 import ./machine { Machine, Micros }
 import ./rounding { Decimals, all_decimals }
 
-pub fn report(machine: Machine, jobs: [Job], gang: Outcome, independent: Outcome) -> Text {
+pub fn report(
+  machine: Machine,
+  jobs: [Job],
+  gang: Outcome,
+  independent: Outcome,
+  decimals: Decimals,
+) -> Text {
   proved require gang.cores == machine.cores, independent.cores == machine.cores
   proved require gang.jobs.size == jobs.size, independent.jobs.size == jobs.size
 
   [
     heading(machine, jobs),
-    job_table(jobs, gang, independent),
-    time_table(gang, independent),
-    summary(jobs, gang, independent),
+    job_table(jobs, gang, independent, decimals),
+    time_table(gang, independent, decimals),
+    summary(jobs, gang, independent, decimals),
   ].join("\n")
 }
 
@@ -35,7 +42,7 @@ fn heading(machine: Machine, jobs: [Job]) -> Text {
   text
 }
 
-fn job_table(jobs: [Job], gang: Outcome, independent: Outcome) -> Text {
+fn job_table(jobs: [Job], gang: Outcome, independent: Outcome, decimals: Decimals) -> Text {
   var rows: List<List<Text>> = [
     ["", "", "", "Needs", "Gang", "Independent", "Gang", "Independent"],
     ["Job", "Threads", "Arrives", "alone", "finish", "finish", "spinning", "spinning"],
@@ -44,12 +51,12 @@ fn job_table(jobs: [Job], gang: Outcome, independent: Outcome) -> Text {
     rows.push([
       job.name,
       "{job.threads}",
-      seconds(job.arrival),
-      seconds(job.time_alone()),
-      seconds(gang.jobs[at].finish),
-      seconds(independent.jobs[at].finish),
-      seconds(gang.jobs[at].spinning),
-      seconds(independent.jobs[at].spinning),
+      seconds(job.arrival, decimals),
+      seconds(job.time_alone(), decimals),
+      seconds(gang.jobs[at].finish, decimals),
+      seconds(independent.jobs[at].finish, decimals),
+      seconds(gang.jobs[at].spinning, decimals),
+      seconds(independent.jobs[at].spinning, decimals),
     ])
   }
 
@@ -57,7 +64,8 @@ fn job_table(jobs: [Job], gang: Outcome, independent: Outcome) -> Text {
     rows[0] += ["Spin", "Independent"]
     rows[1] += ["limit", "sleeps"]
     for at, job in jobs {
-      limit = job.spin_limit.map(micros => seconds(micros)) else "forever"
+      // If it were rounded, a short limit would read as none at all.
+      limit = job.spin_limit.map(micros => seconds(micros, all_decimals)) else "forever"
       rows[2 + at] += [limit, "{independent.jobs[at].sleeps}"]
     }
   }
@@ -83,14 +91,21 @@ fn spent(outcome: Outcome, use: Use) -> CoreTime {
   }
 }
 
-fn time_table(gang: Outcome, independent: Outcome) -> Text {
+// A column has to add up as it's printed, so its four parts are rounded together.
+fn printed_time(outcome: Outcome, use: Use, decimals: Decimals) -> CoreTime {
+  if use is :total { return rounding.nearest(spent(outcome, :total), decimals) }
+  parts = [outcome.useful, outcome.spinning, outcome.switching, outcome.idle]
+  rounding.adding_up(parts, decimals)[Int(use)]
+}
+
+fn time_table(gang: Outcome, independent: Outcome, decimals: Decimals) -> Text {
   var rows: List<List<Text>> = [["Core time", "Gang", "", "Independent", ""]]
   for use in Use.all {
     rows.push([
       use.name,
-      seconds(spent(gang, use)),
+      seconds(printed_time(gang, use, decimals), decimals),
       share(gang, use),
-      seconds(spent(independent, use)),
+      seconds(printed_time(independent, use, decimals), decimals),
       share(independent, use),
     ])
   }
@@ -98,20 +113,25 @@ fn time_table(gang: Outcome, independent: Outcome) -> Text {
   aligned(rows)
 }
 
-fn summary(jobs: [Job], gang: Outcome, independent: Outcome) -> Text {
+fn summary(jobs: [Job], gang: Outcome, independent: Outcome, decimals: Decimals) -> Text {
   aligned([
     ["", "Gang", "Independent"],
-    ["Last finish", seconds(gang.elapsed), seconds(independent.elapsed)],
-    ["Mean turnaround", mean_turnaround(jobs, gang), mean_turnaround(jobs, independent)],
+    ["Last finish", seconds(gang.elapsed, decimals), seconds(independent.elapsed, decimals)],
+    [
+      "Mean turnaround",
+      mean_turnaround(jobs, gang, decimals),
+      mean_turnaround(jobs, independent, decimals),
+    ],
     ["Jobs done sooner", "{done_sooner(gang, independent)}", "{done_sooner(independent, gang)}"],
   ])
 }
 
-// A job's turnaround runs from its arrival to its finish. The mean is rounded down.
-fn mean_turnaround(jobs: [Job], outcome: Outcome) -> Text {
+// A job's turnaround runs from its arrival to its finish. The mean is rounded down to a
+// microsecond, which can't move it across a half of any larger unit.
+fn mean_turnaround(jobs: [Job], outcome: Outcome, decimals: Decimals) -> Text {
   var total: i128 = 0
   for at, job in jobs { total += outcome.jobs[at].finish - job.arrival }
-  seconds(Int(total / jobs.size))
+  seconds(Int(total / jobs.size), decimals)
 }
 
 fn done_sooner(outcome: Outcome, rival: Outcome) -> Int {
@@ -132,7 +152,7 @@ fn aligned(rows: [List<Text>]) -> Text {
   unicode.format_table(rows, sides)
 }
 
-pub fn seconds(micros: CoreTime, decimals: Decimals = all_decimals) -> Text {
+pub fn seconds(micros: CoreTime, decimals: Decimals) -> Text {
   rounded = rounding.nearest(micros, decimals)
   whole = rounded / 1_000_000
   fraction = rounded % 1_000_000 / rounding.unit(decimals)

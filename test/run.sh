@@ -35,3 +35,4 @@ fi
 
 expect_exit 0 "$PROGRAM" --help
 expect_line out 'NAME THREADS ARRIVAL BARRIERS WORK'
+expect_line out '-d, --decimals N'
