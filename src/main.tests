@@ -418,6 +418,13 @@ test "pictures may show the same time, and a job be sooner by less than is print
   expect_report("--cores 4 --matrix --decimals 1", input, expected)
 }
 
+test "the longest run on the most cores can be rounded" with scenarios {
+  with_tool(() => {
+    printed = run_command("-c 64 -s 0s -d 0", input: "a 64 {end_of_time - 1}us 1 1us").stdout
+    expect core_times(printed, 0, 0) == [0, 0, 0, 64 * end_of_time, 64 * end_of_time]
+  })
+}
+
 test "six decimals print a time in full" with scenarios {
   input = "fielding 2 1ms 3 1ms..3ms\n"
   expected = """
@@ -487,6 +494,8 @@ fn report_on(world: World, options: Str = "") -> Text {
   result.stdout
 }
 
+const kinds_of_time: List<Text> = ["useful", "spinning", "switching", "idle"]
+
 // Returns the times on the line that has this label, in microseconds.
 fn times_of(printed: Str, label: Str) -> List<Int> {
   line = printed.lines().first_where(each => each.starts_with("{label} ")) else panic("no {label}")
@@ -523,7 +532,7 @@ fn expect_times_add_up(world: World) {
       expect finishes == outcome.jobs.map(job => Int(job.finish))
       expect job_lines.map(times => times[4 + column]) == outcome.jobs.map(job => Int(job.spinning))
 
-      kinds = ["useful", "spinning", "switching", "idle"].map(use => times_of(printed, use)[column])
+      kinds = kinds_of_time.map(use => times_of(printed, use)[column])
       expect kinds == [outcome.useful, outcome.spinning, outcome.switching, outcome.idle]
 
       last_finish = times_of(printed, "Last finish")[column]
@@ -532,6 +541,73 @@ fn expect_times_add_up(world: World) {
       expect kinds.sum() == times_of(printed, "total")[column]
     }
   })
+}
+
+// Reads a time that has exactly this many decimals, in microseconds.
+fn read_time(word: Str, decimals: Decimals) -> Int? {
+  (whole, fraction) = word.cut('.')
+  if fraction?.size != (if decimals == 0 { none } else { decimals }) { return none }
+  "{whole}{(fraction else "").pad_end(6, '0')}".to_int()
+}
+
+fn half_up(micros: Int, unit: Int) -> Int { (2 * micros + unit) / (2 * unit) * unit }
+
+test "fewer decimals change only the times, and each column still adds up" (seed: u32)
+    with scenarios {
+  var rng = random.new(seed)
+  world = if rng.below(2) == 0 {
+    with_spin_limits(random_world(edit rng), edit rng)
+  } else {
+    full_size_world(edit rng)
+  }
+
+  with_tool(() => {
+    exact = report_on(world, "--matrix")
+    expect report_on(world, "--matrix --decimals 6") == exact
+
+    decimals = rng.below(6)
+    rounded = report_on(world, "--matrix --decimals {decimals}")
+    rounded_lines = rounded.lines()
+    expect rounded_lines.size == exact.lines().size
+    for at, line in exact.lines() { expect_line_rounded(line, rounded_lines[at], decimals) }
+    for column in 0..2 { expect_column_rounded(exact, rounded, column, decimals) }
+  })
+}
+
+fn expect_line_rounded(exact: Str, rounded: Str, decimals: Decimals) {
+  words = exact.words().list()
+  printed = rounded.words().list()
+  expect printed.size == words.size
+  for at, word in words {
+    is_spin_limit = exact.starts_with("job") and at == 8
+    if read_time(word, 6) is some(micros) and not is_spin_limit {
+      unit = 10.pow(6 - decimals)
+      shown = read_time(printed[at], decimals) else panic("a time has the wrong decimals")
+      expect (shown - micros).abs() < unit
+      if not kinds_of_time.has(words[0]) { expect shown == half_up(micros, unit) }
+    } else {
+      expect printed[at] == word
+    }
+  }
+}
+
+// Returns one scheduler's four kinds of core time, and then their total.
+fn core_times(printed: Str, column: Int, decimals: Decimals) -> List<Int> {
+  header = printed.lines().find_where(line => line.starts_with("Core time")) else panic("no table")
+  printed.lines()[header + 1..header + 6].map(line => {
+    read_time(line.words().list()[1 + 2 * column], decimals) else panic("not a time")
+  })
+}
+
+fn expect_column_rounded(exact: Str, rounded: Str, column: Int, decimals: Decimals) {
+  unit = 10.pow(6 - decimals)
+  nearest = core_times(exact, column, 6).map(micros => half_up(micros, unit))
+  shown = core_times(rounded, column, decimals)
+  expect shown[..4].sum() == shown[4]
+
+  // No more of them leave the nearest than have to.
+  moved = List.filled_by(5, at => shown[at] != nearest[at]).count(has_moved => has_moved)
+  expect moved * unit == (nearest[..4].sum() - nearest[4]).abs()
 }
 
 fn postponed(world: World, delay: Int) -> World {

@@ -30,6 +30,16 @@ check day $((64 * 864000000 * 100))
 awk 'BEGIN { for (i = 0; i < 64000; i++) print "job" i, 1 + i * 37 % 64, 100 * i "ms 20 2ms" }' > stream
 check stream $((1000 * 2080 * 20 * 2000))
 
+# The same jobs, with one decimal. The columns still add up.
+"$PROGRAM" --cores 64 --decimals 1 stream > report
+awk '
+  function tenths(text) { sub(/\./, "", text); return text + 0 }
+  /^job[0-9]+ +[0-9]+( +[0-9]+\.[0-9])+$/ { listed++ }
+  /^(useful|spinning|switching|idle) / { gang += tenths($2); independent += tenths($4) }
+  /^total / { adds_up = gang == tenths($2) && independent == tenths($4) }
+  END { exit !(listed == 64000 && adds_up) }
+' report || { echo "stream: the rounded report is wrong"; tail -n 12 report; exit 1; }
+
 # 10,000 jobs at once, each of which leaves holes that no other can fill.
 awk 'BEGIN { for (i = 0; i < 10000; i++) print "job" i, "33 0s 1 500ms" }' > backlog
 check backlog $((10000 * 33 * 500000))
