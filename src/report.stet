@@ -93,9 +93,21 @@ fn spent(outcome: Outcome, use: Use) -> CoreTime {
 
 // A column has to add up as it's printed, so its four parts are rounded together.
 fn printed_time(outcome: Outcome, use: Use, decimals: Decimals) -> CoreTime {
+  claim rounding.is_close(result, spent(outcome, use), decimals)
+
   if use is :total { return rounding.nearest(spent(outcome, :total), decimals) }
   parts = [outcome.useful, outcome.spinning, outcome.switching, outcome.idle]
   rounding.adding_up(parts, decimals)[Int(use)]
+}
+
+pub proof fn column_adds_up(outcome: Outcome, decimals: Decimals) {
+  claim printed_time(outcome, :useful, decimals)
+        + printed_time(outcome, :spinning, decimals)
+        + printed_time(outcome, :switching, decimals)
+        + printed_time(outcome, :idle, decimals)
+      == printed_time(outcome, :total, decimals) by {
+    cases decimals
+  }
 }
 
 fn time_table(gang: Outcome, independent: Outcome, decimals: Decimals) -> Text {

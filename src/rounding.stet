@@ -19,8 +19,28 @@ pub table unit(decimals: Decimals) -> Int {
   6 => 1
 }
 
-// A half goes up.
+// The decimals can show all of `rounded`, and it's less than one unit of the last from `exact`.
+pub spec fn is_close(rounded: Int, exact: Int, decimals: Decimals) -> Bool {
+  rounded % unit(decimals) == 0 and (rounded - exact).abs() < unit(decimals)
+}
+
+// It's also within half a unit, and a half goes up.
+pub spec fn is_nearest(rounded: Int, exact: Int, decimals: Decimals) -> Bool {
+  is_close(rounded, exact, decimals) and -unit(decimals) < 2 * (rounded - exact) <= unit(decimals)
+}
+
+spec fn half_up(exact: Int, decimals: Decimals) -> Int {
+  rest = exact % unit(decimals)
+  exact - rest + if 2 * rest >= unit(decimals) { unit(decimals) } else { 0 }
+}
+
+claim every decimals: Decimals { unit(decimals) * 10.pow(decimals) == 1_000_000 }
+
 pub fn nearest(micros: CoreTime, decimals: Decimals) -> CoreTime {
+  claim result == half_up(micros, decimals)
+  claim is_nearest(result, micros, decimals)
+  claim if decimals == 6 { result == micros }
+
   step = unit(decimals)
   (micros + step / 2) / step * step
 }
@@ -29,21 +49,39 @@ pub fn nearest(micros: CoreTime, decimals: Decimals) -> CoreTime {
 // down, and then those that lost the most go up a unit, until none is missing. If the nearest times
 // add up, that gives just those.
 pub fn adding_up(parts: [CoreTime; 4], decimals: Decimals) -> [CoreTime; 4] {
+  claim is_nearest(result.sum(), parts.sum(), decimals) by { cases decimals }
+  claim every at in 0..4 { is_close(result[at], parts[at], decimals) } by { cases decimals }
+  claim if decimals == 6 { result == parts }
+
+  // A part only leaves its nearest time if the nearest times don't add up.
+  claim if parts.sum(part => half_up(part, decimals)) == result.sum() {
+    every at in 0..4 { result[at] == half_up(parts[at], decimals) }
+  } by {
+    cases decimals
+  }
+
   step = unit(decimals)
   lost = arrays.map(parts, part => part % step)
   missing = nearest(lost.sum(), decimals) / step
-  var rounded = parts
-  for at in 0..4 {
-    rounded[at] -= lost[at]
-    if rank(lost, at) < missing { rounded[at] += step }
-  }
-
-  rounded
+  goes_up = largest(lost, missing)
+  arrays.filled_by(at => parts[at] - lost[at] + if goes_up[at] { step } else { 0 })
 }
 
-// How many parts go up before this one does. The earlier part wins a tie.
-fn rank(lost: [Int; 4], at: Int) -> Int {
-  lost[..at].count(other => other >= lost[at]) + lost[at..].count(other => other > lost[at])
+// Marks this many of the largest values. The earlier one wins a tie.
+fn largest(values: [Int; 4], count: Int) -> [Bool; 4] {
+  require 0 <= count <= 4
+  claim Int(result[0]) + Int(result[1]) + Int(result[2]) + Int(result[3]) == count
+  claim every a in 0..4 {
+    every b in 0..4 {
+      if result[a] and not result[b] { values[a] >= values[b] }
+    }
+  }
+
+  arrays.filled_by(at => {
+    value = values[at]
+    ahead = values[..at].count(other => other >= value) + values[at..].count(other => other > value)
+    ahead < count
+  })
 }
 
 test nearest {

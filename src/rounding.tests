@@ -2,8 +2,8 @@ import ./machine
 
 // Starts from the nearest times, and moves one at a time until they add up, as NOTES.md says.
 fn mended(parts: [CoreTime; 4], step: Int) -> [CoreTime; 4] {
-  var rounded = arrays.map(parts, part => half_up(part, step))
-  total = half_up(parts.sum(), step)
+  var rounded = arrays.map(parts, part => rounded_to(part, step))
+  total = rounded_to(parts.sum(), step)
   while rounded.sum() != total {
     errors = List.filled_by(4, at => (rounded[at] - parts[at], at))
     if rounded.sum() < total {
@@ -16,7 +16,7 @@ fn mended(parts: [CoreTime; 4], step: Int) -> [CoreTime; 4] {
   rounded
 }
 
-fn half_up(micros: CoreTime, step: Int) -> CoreTime {
+fn rounded_to(micros: CoreTime, step: Int) -> CoreTime {
   (micros.mul_div(1, step, :half_up) else panic("a step isn't 0")) * step
 }
 
