@@ -50,14 +50,12 @@ pub fn nearest(micros: CoreTime, decimals: Decimals) -> CoreTime {
 // add up, that gives just those.
 pub fn adding_up(parts: [CoreTime; 4], decimals: Decimals) -> [CoreTime; 4] {
   claim is_nearest(result.sum(), parts.sum(), decimals) by { cases decimals }
-  claim every at in 0..4 { is_close(result[at], parts[at], decimals) } by { cases decimals }
+  claim every at in 0..4 { is_close(result[at], parts[at], decimals) }
   claim if decimals == 6 { result == parts }
 
   // A part only leaves its nearest time if the nearest times don't add up.
   claim if parts.sum(part => half_up(part, decimals)) == result.sum() {
     every at in 0..4 { result[at] == half_up(parts[at], decimals) }
-  } by {
-    cases decimals
   }
 
   step = unit(decimals)
