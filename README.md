@@ -85,6 +85,11 @@ range spreads the threads evenly from the fastest to the slowest. Times are writ
 | `-s`, `--switch TIME` | How much of a turn a core loses if it changes threads | 100us |
 | `--spin TIME` | How long a thread spins at a barrier before it sleeps, from 0s to 1,000 years | forever |
 | `-m`, `--matrix` | Draw the matrix each time that it changes | |
+| `-d`, `--decimals N` | How many decimals a time is printed with, from 0 to 6 | 6 |
+
+A time is rounded to the nearest, and a half goes up. But a "Core time" column always adds up to its
+total, so where the nearest times wouldn't, one or two of them are rounded the other way. The heading
+and the spin limits aren't rounded.
 
 It exits with 1 for a mistake in the jobs, 2 for a wrong option or a file that can't be read, and 3
 if the report couldn't be written.
@@ -159,6 +164,12 @@ in src/history.stet):
   its limit.
 - When a thread falls asleep, its barrier is shut, going by the time that's worked out for it to open.
 
+**Rounding,** to any number of decimals (src/rounding.stet and src/report.stet):
+- A time that's rounded by itself goes to the nearest, and a half goes up.
+- The four rounded times of a "Core time" column add up to its rounded total. Each is less than one
+  unit of its last place from the exact time, and is the nearest if the nearest times add up.
+- Rounding to six decimals changes no time.
+
 **Where the proofs stop.** They cover runs that reach their end. They don't rule out a crash, or a
 run that's wrongly refused as longer than 1,000 years. Nothing is proved about when independent
 scheduling runs, stops or wakes a thread, or that either scheduler's turns reach the accounts.
@@ -184,6 +195,8 @@ scheduling, no job passes a barrier with one of its threads left asleep.
 - That a range of work is spread evenly over the threads. It's proved only that each thread's work is
   in the range, and that one has the top of it.
 - That a run is refused just if it would outlast the clock.
+- Writing a rounded time as digits, which of a column's times go the other way, and that `--decimals`
+  changes nothing but the times. One test compares rounded reports with exact ones, word by word.
 - Reading the options and the jobs, handing each scheduler's turns to the accounts, and printing the
   matrix and the report. One test reads the printed times back, and adds them up. Another finds
   each job's arrival and finish in the pictures.
