@@ -91,33 +91,30 @@ fn spent(outcome: Outcome, use: Use) -> CoreTime {
   }
 }
 
-// A column has to add up as it's printed, so its four parts are rounded together.
-fn printed_time(outcome: Outcome, use: Use, decimals: Decimals) -> CoreTime {
-  claim rounding.is_close(result, spent(outcome, use), decimals)
-
-  if use is :total { return rounding.nearest(spent(outcome, :total), decimals) }
-  parts = [outcome.useful, outcome.spinning, outcome.switching, outcome.idle]
-  rounding.adding_up(parts, decimals)[Int(use)]
-}
-
-pub proof fn column_adds_up(outcome: Outcome, decimals: Decimals) {
-  claim printed_time(outcome, :useful, decimals)
-        + printed_time(outcome, :spinning, decimals)
-        + printed_time(outcome, :switching, decimals)
-        + printed_time(outcome, :idle, decimals)
-      == printed_time(outcome, :total, decimals) by {
-    cases decimals
+// Returns a time for each Use. A column has to add up as it's printed, so its four parts are
+// rounded together.
+fn rounded_column(outcome: Outcome, decimals: Decimals) -> [CoreTime; 5] {
+  claim result[0] + result[1] + result[2] + result[3] == result[Int(Use.total)]
+  claim rounding.is_nearest(result[Int(Use.total)], spent(outcome, :total), decimals)
+  claim every use: Use {
+    rounding.is_close(result[Int(use)], spent(outcome, use), decimals)
   }
+
+  exact = [outcome.useful, outcome.spinning, outcome.switching, outcome.idle]
+  parts = rounding.adding_up(exact, decimals)
+  [parts[0], parts[1], parts[2], parts[3], parts.sum()]
 }
 
 fn time_table(gang: Outcome, independent: Outcome, decimals: Decimals) -> Text {
+  gang_times = rounded_column(gang, decimals)
+  independent_times = rounded_column(independent, decimals)
   var rows: List<List<Text>> = [["Core time", "Gang", "", "Independent", ""]]
   for use in Use.all {
     rows.push([
       use.name,
-      seconds(printed_time(gang, use, decimals), decimals),
+      seconds(gang_times[Int(use)], decimals),
       share(gang, use),
-      seconds(printed_time(independent, use, decimals), decimals),
+      seconds(independent_times[Int(use)], decimals),
       share(independent, use),
     ])
   }

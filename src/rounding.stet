@@ -1,5 +1,4 @@
 // Rounds times for printing. A rounded time is still in microseconds.
-import arrays
 import ./ledger { CoreTime }
 
 // How many decimals of a second are printed.
@@ -59,10 +58,15 @@ pub fn adding_up(parts: [CoreTime; 4], decimals: Decimals) -> [CoreTime; 4] {
   }
 
   step = unit(decimals)
-  lost = arrays.map(parts, part => part % step)
+  lost = [parts[0] % step, parts[1] % step, parts[2] % step, parts[3] % step]
   missing = nearest(lost.sum(), decimals) / step
   goes_up = largest(lost, missing)
-  arrays.filled_by(at => parts[at] - lost[at] + if goes_up[at] { step } else { 0 })
+  [
+    parts[0] - lost[0] + if goes_up[0] { step } else { 0 },
+    parts[1] - lost[1] + if goes_up[1] { step } else { 0 },
+    parts[2] - lost[2] + if goes_up[2] { step } else { 0 },
+    parts[3] - lost[3] + if goes_up[3] { step } else { 0 },
+  ]
 }
 
 // Marks this many of the largest values. The earlier one wins a tie.
@@ -75,11 +79,13 @@ fn largest(values: [Int; 4], count: Int) -> [Bool; 4] {
     }
   }
 
-  arrays.filled_by(at => {
-    value = values[at]
+  var marks = [false; 4]
+  for at, value in values {
     ahead = values[..at].count(other => other >= value) + values[at..].count(other => other > value)
-    ahead < count
-  })
+    marks[at] = ahead < count
+  }
+
+  marks
 }
 
 test nearest {

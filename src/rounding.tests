@@ -2,7 +2,8 @@ import ./machine
 
 // Starts from the nearest times, and moves one at a time until they add up, as NOTES.md says.
 fn mended(parts: [CoreTime; 4], step: Int) -> [CoreTime; 4] {
-  var rounded = arrays.map(parts, part => rounded_to(part, step))
+  var rounded = parts
+  for edit part in rounded { part = rounded_to(part, step) }
   total = rounded_to(parts.sum(), step)
   while rounded.sum() != total {
     errors = List.filled_by(4, at => (rounded[at] - parts[at], at))
@@ -34,6 +35,6 @@ test "parts of any size are mended in the same way as by hand" (
   drawn: [Part; 4],
   decimals: Decimals,
 ) {
-  parts = arrays.map(drawn, part => CoreTime(part))
+  parts: [CoreTime; 4] = [drawn[0], drawn[1], drawn[2], drawn[3]]
   expect adding_up(parts, decimals) == mended(parts, 10.pow(6 - decimals))
 }
