@@ -153,30 +153,33 @@ in src/history.stet):
 
 **The accounts,** under both schedulers (src/ledger.stet and src/main.stet):
 - Useful, spinning, switching and idle time add up exactly to the machine's number of cores times the
-  last job's finish. A job's finish is the end of the last time that's booked to it.
-- Whatever is booked counts in full, as switching or as its own job's running time. A job's useful
-  time is its threads' work, and the rest of its running time is spinning. Each sleep that's booked
-  counts once, for its own job.
+  last job's finish.
+- Each turn that a scheduler records counts in full, as switching or as its own job's running time.
+  Each sleep that it records counts once, for its own job.
+- A job's finish is the end of its last recorded turn. Its useful time is its threads' work, and the
+  rest of its running time is spinning.
 
 **Two steps of sleeping,** under independent scheduling (src/team.stet):
-- When a thread is stopped, the time that it has run at its barrier counts as work until that's done,
-  and then as spinning. The time that's worked out for it to sleep is just when that count reaches
-  its limit.
-- When a thread falls asleep, its barrier is shut, going by the time that's worked out for it to open.
+- A running thread works until it reaches its barrier, and only then spins. It's due to sleep just
+  when it has spun for its limit. That it does sleep then is only tested.
+- No thread falls asleep once its barrier is due to open. Finding that time is only tested.
 
 **Rounding,** to any number of decimals (src/rounding.stet and src/report.stet):
-- A time that's rounded by itself goes to the nearest, and a half goes up.
-- The four rounded times of a "Core time" column add up to its rounded total. Each is less than one
-  unit of its last place from the exact time, and is the nearest if the nearest times add up.
+- Rounding a single time gives the nearest, and a half goes up.
+- In a "Core time" column, the total is the nearest, and the four rounded times add up to it. Each is
+  less than one unit of its last place from the exact time, and is the nearest if the nearest times
+  add up.
 - Rounding to six decimals changes no time.
 
 **Where the proofs stop.** They cover runs that reach their end. They don't rule out a crash, or a
 run that's wrongly refused as longer than 1,000 years. Nothing is proved about when independent
-scheduling runs, stops or wakes a thread, or that either scheduler's turns reach the accounts.
+scheduling runs, stops or wakes a thread. The schedulers, the accounts and rounding are proved apart
+from one another, so it's only tested that the right figures pass between them and into the report.
 
-**Checked on every run,** under both schedulers: no core is booked twice for the same moment, and no
-job finishes with its threads having run, in all, for less than their work. Under independent
-scheduling, no job passes a barrier with one of its threads left asleep.
+**Checked on every run,** so that the command would crash and print no report if one were broken:
+- No core is given two threads at the same moment.
+- No job finishes with its threads having run, in all, for less than their work.
+- Under independent scheduling, no job carries on past a barrier with one of its threads left asleep.
 
 **Only tested:**
 - Which row and cores a job gets, who fills a hole, when a turn begins, and when a core pays for a
@@ -195,8 +198,8 @@ scheduling, no job passes a barrier with one of its threads left asleep.
 - That a range of work is spread evenly over the threads. It's proved only that each thread's work is
   in the range, and that one has the top of it.
 - That a run is refused just if it would outlast the clock.
+- The shares, the mean turnaround and "Jobs done sooner".
 - Writing a rounded time as digits, which of a column's times go the other way, and that `--decimals`
   changes nothing but the times. One test compares rounded reports with exact ones, word by word.
-- Reading the options and the jobs, handing each scheduler's turns to the accounts, and printing the
-  matrix and the report. One test reads the printed times back, and adds them up. Another finds
-  each job's arrival and finish in the pictures.
+- Reading the options and the jobs, and printing the matrix and the report. One test reads the printed
+  times back, and adds them up. Another finds each job's arrival and finish in the pictures.
