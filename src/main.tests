@@ -767,6 +767,45 @@ test "a mistake in the jobs exits with 1" with scenarios {
   })
 }
 
+test "a fraction of a microsecond is refused in WORK and in spin=" with scenarios {
+  with_tool(() => {
+    for work in ["1900ns", "1100ns..1900ns", "1100ns..2us", "1us..1900ns", "1.0000000001us"] {
+      expect run_command("", input: "a 8 0s 1000000000 {work}\n")
+        == refusal(1, "line 1: WORK must be in whole microseconds")
+    }
+
+    expect run_command("", input: "a 2 0s 1 1ms spin=2us\nb 2 0s 1 1ms spin=1500ns\n")
+      == refusal(1, "line 2: spin= must be in whole microseconds")
+  })
+}
+
+test "whole microseconds may be in any unit, and an arrival is rounded down" with scenarios {
+  input = "a 2 1900ns 1000 2000ns..0.005ms spin=3000ns\n"
+  expected = """
+    1 job on 2 cores. A turn is 10ms, and a switch takes 100µs.
+    Times are in seconds. Spinning and core time are added up over the cores.
+    Under independent scheduling, a thread sleeps once it has spun for its job's limit.
+
+                               Needs      Gang  Independent      Gang  Independent      Spin  Independent
+    Job  Threads   Arrives     alone    finish       finish  spinning     spinning     limit       sleeps
+    a          2  0.000001  0.005000  0.005101     0.005101  0.003000     0.003000  0.000003            0
+
+    Core time      Gang          Independent
+    useful     0.007000   68.6%     0.007000   68.6%
+    spinning   0.003000   29.4%     0.003000   29.4%
+    switching  0.000200    2.0%     0.000200    2.0%
+    idle       0.000002    0.0%     0.000002    0.0%
+    total      0.010202  100.0%     0.010202  100.0%
+
+                          Gang  Independent
+    Last finish       0.005101     0.005101
+    Mean turnaround   0.005100     0.005100
+    Jobs done sooner         0            0
+
+    """
+  expect_report("--cores 2", input, expected)
+}
+
 test "a wrong option or a missing file exits with 2" with scenarios {
   with_tool(() => {
     expect run_command("x") == refusal(2, "\"x\": no such file or folder")
