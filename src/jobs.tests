@@ -101,6 +101,47 @@ test "two times with dots between them are read as those times, or else refused"
   }
 }
 
+// Writes whole microseconds, and the decimals that follow them, in any unit.
+fn written_finely(micros: Int, decimals: Str, edit rng: random.Rng) -> Text {
+  (ms, us) = (micros / 1000, (micros % 1000).zero_pad(3))
+  seconds = "{ms / 1000}.{(ms % 1000).zero_pad(3)}{us}{decimals}"
+  padded = decimals.pad_end(3, '0')
+  match rng.below(6) {
+    0 => "{micros}{padded[..3]}{if padded.size > 3 { "." } else { "" }}{padded[3..]}ns"
+    1 => "{micros}.{padded}us"
+    2 => "{ms}.{us}{decimals}ms"
+    3 => "{ms}ms{us}.{padded}us"
+    4 => "{seconds}s"
+    else => "PT{seconds}S"
+  }
+}
+
+test "WORK and a spin limit are read exactly as written, or else refused" (seed: u32) {
+  var rng = random.new(seed)
+  micros = rng.between(1, 10.pow(rng.between(1, 12)))
+  zeros = "0".repeat(rng.below([4, 40][rng.below(2)]))
+  whole = written_finely(micros, zeros, edit rng)
+  job = parsed("a 2 {whole} 1 {whole}..{whole} spin={whole}")
+  expect (job.arrival, job.fastest, job.slowest) == (micros, micros, micros)
+  expect job.spin_limit == micros
+
+  finer = written_finely(micros, "{zeros}{rng.between(1, 9)}", edit rng)
+  expect parsed("a 2 {finer} 1 1ms").arrival == micros
+  for (ending, field) in [
+    ("{finer}", "WORK"),
+    ("{finer}..1y", "WORK"),
+    ("1us..{finer}", "WORK"),
+    ("1ms spin={finer}", "spin="),
+  ] {
+    expect complaint("a 2 0s 1 {ending}") == "{field} must be in whole microseconds"
+  }
+}
+
+fn complaint(line: Str) -> Text {
+  _ = parse_line(line, 8) catch problem { return "{problem.message}" }
+  "none"
+}
+
 test "a job can be as long as the clock, and no longer" {
   expect parsed("a 8 0s 1000 1y").total_work() == 8 * end_of_time
   expect parse_line("a 1 0s {each(1001, Int.max_value())} 1y", 8) fails :too_long
