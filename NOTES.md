@@ -27,12 +27,12 @@
 12. `--decimals` only changes how times are printed, and never what is simulated.
 13. A printed time is less than one unit of its last place away from the exact time.
 14. With six decimals, which is the default, no printed time is changed by rounding.
+15. A job's WORK is simulated exactly as written, or refused.
 
 ## Other rules
 Input
 - A line ends in LF, CR LF or a CR alone.
-- A job's times are rounded down to whole microseconds, and WORK has to be at least one. `--quantum`,
-  `--switch` and `--spin` refuse a fraction of a microsecond.
+- WORK has to be at least a microsecond.
 - A spin limit is from 0s to 1,000 years. Only a job's line can say `forever`: `--spin` takes a time.
 - A range has exactly two dots. `1ms...5s` and `1ms.1500us` are refused, and not read as fractions.
 - The clock runs for 1,000 years, so that totals are exact. Jobs that wouldn't finish by then, under

@@ -78,6 +78,10 @@ Each thread computes for WORK and then waits at a barrier for the others, BARRIE
 range spreads the threads evenly from the fastest to the slowest. Times are written like `250us`,
 `1.5s` or `1h30m`. A line may end in `spin=TIME` or `spin=forever`, which overrides `--spin`.
 
+WORK, at both ends of its range, and `spin=` have to be whole microseconds, as the options' times do.
+So `2000ns` and `0.003ms` are fine, and `1900ns` is refused, as is any fraction, however small. ARRIVAL
+is rounded down to a microsecond, since what it loses is lost only once.
+
 | Option | | Default |
 |-|-|-|
 | `-c`, `--cores N` | How many cores the machine has, from 1 to 64 | 16 |

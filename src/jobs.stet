@@ -1,5 +1,6 @@
 // The analysts' jobs, and the lines that describe them: NAME THREADS ARRIVAL BARRIERS WORK, which
 // may be followed by spin=TIME or spin=forever.
+import cli
 import time
 import ./machine { Micros, end_of_time }
 import ./masks { CoreCount }
@@ -68,7 +69,9 @@ pub table Problem | message: LogLine {
   bad_arrival     | "ARRIVAL must be a time from 0s to 1,000 years, such as 1.5s"
   bad_barriers    | "BARRIERS must be a whole number, 1 or more"
   bad_work        | "WORK must be a time from 1us to 1,000 years, or a rising range such as 1ms..2ms"
+  work_fraction   | "WORK must be in whole microseconds"
   bad_spin        | "spin= must be `forever`, or a time from 0s to 1,000 years, such as 100us"
+  spin_fraction   | "spin= must be in whole microseconds"
   too_long        | "the job would take more than 1,000 years"
 }
 
@@ -92,7 +95,7 @@ pub fn parse_line(line: [u8], cores: CoreCount, default_limit: Micros? = none) -
   if threads > cores { fail Problem.too_wide }
   arrival = parse_time(arrival_text) else fail Problem.bad_arrival
   barriers = parse_count(barriers_text) else fail Problem.bad_barriers
-  (fastest, slowest) = parse_work(work_text) else fail Problem.bad_work
+  (fastest, slowest) = parse_work(work_text)
   if barriers > end_of_time / slowest { fail Problem.too_long }
   Job { name, threads, arrival, barriers, fastest, slowest, spin_limit }
 }
@@ -101,6 +104,7 @@ fn parse_spin_limit(field: Str) -> Micros? {
   text = field.strip_prefix("spin=") else fail Problem.extra_field
   if text == "forever" { return none }
   limit = parse_time(text) else fail Problem.bad_spin
+  if not is_whole_micros(text) { fail Problem.spin_fraction }
   limit
 }
 
@@ -109,7 +113,8 @@ fn parse_count(text: Str) -> Int? {
   if count >= 1 { count } else { none }
 }
 
-// A point after a unit is a mistyped range, as in 1ms.1500us, and not a fraction to be added on.
+// Rounds down to a microsecond. A point after a unit is a mistyped range, as in 1ms.1500us, and not
+// a fraction to be added on.
 fn parse_time(text: Str) -> Micros? {
   for at in 1..text.size {
     if text[at] == '.' and text[at - 1].is_letter() { return none }
@@ -118,10 +123,31 @@ fn parse_time(text: Str) -> Micros? {
   Micros.of((try time.parse_duration(text)).micros())
 }
 
-fn parse_work(text: Str) -> (Micros, Micros)? {
-  if text.contains("...") { return none }  // The third dot would pass for a decimal point.
+data TimeOperand { time: Duration }
+
+TimeOperand is cli.Cli { time as "TIME" }
+
+// Says whether `parse_time` loses nothing of a time. The time module drops what's finer than a
+// nanosecond without a trace, so this asks the options' reader, which refuses any fraction.
+fn is_whole_micros(text: Str) -> Bool {
+  // That reader is slow, and only decimals or nanoseconds can make a fraction.
+  if not text.has('.') and not text.has('n') { return true }
+  _ = cli.parse<TimeOperand>("gang", ["--", text]) catch _ { return false }
+  true
+}
+
+fn parse_work(text: Str) -> (Micros, Micros) {
+  // The third dot would pass for a decimal point.
+  if text.contains("...") { fail Problem.bad_work }
   (low, high) = text.cut_text("..")
-  fastest = try parse_time(low)
-  slowest = try parse_time(high else low)
-  if 1 <= fastest <= slowest { (fastest, slowest) } else { none }
+  fastest = parse_work_time(low)
+  slowest = if high is some(top) { parse_work_time(top) } else { fastest }
+  if not (1 <= fastest <= slowest) { fail Problem.bad_work }
+  (fastest, slowest)
+}
+
+fn parse_work_time(text: Str) -> Micros {
+  work = parse_time(text) else fail Problem.bad_work
+  if not is_whole_micros(text) { fail Problem.work_fraction }
+  work
 }

@@ -13,7 +13,8 @@ test "a line gives a job, with its times in microseconds" {
   }
 
   expect parsed("a 1 0 1 1h30m").time_alone() == 5_400_000_000
-  expect parsed("a 1 0s 1 1500ns").slowest == 1
+  expect parsed("a 1 1500ns 1 1ms").arrival == 1
+  expect parsed("a 1 0s 1 0.0000000025h").slowest == 9
   expect parsed("a 2 0s 1 .5ms..1ms").fastest == 500
 }
 
@@ -53,8 +54,9 @@ test "a line's own spin limit overrides the default" {
   }
 }
 
-test "a spin limit has the form, range and rounding of an arrival" {
-  for good in ["0", "999ns", "1500ns", ".5ms", "1h30m", "1000y"] {
+test "a spin limit has the form and range of an arrival, but isn't rounded" {
+  expect parse_line("a 1 0s 1 1ms spin={each("999ns", "1500ns", "0.5ns")}", 8) fails :spin_fraction
+  for good in ["0", "2000ns", ".5ms", "1h30m", "1000y"] {
     job = parsed("a 1 {good} 1 1ms spin={good}")
     expect job.spin_limit == job.arrival
   }
@@ -70,8 +72,9 @@ test "any other sixth field is refused, and so is a seventh" {
 }
 
 test "work is more than nothing, and its range rises" {
-  work = each("0s", "999ns", "0s..1ms", "2ms..1ms", "1ms..", "..1ms", "1001y")
+  work = each("0s", "0s..1ms", "2ms..1ms", "1ms..", "..1ms", "1001y")
   expect parse_line("a 1 0s 1 {work}", 8) fails :bad_work
+  expect parse_line("a 1 0s 1 999ns", 8) fails :work_fraction
 }
 
 test "a range with three dots isn't read as ending in a fraction" {
