@@ -475,6 +475,72 @@ test "a column adds up even where the nearest times wouldn't" with scenarios {
   })
 }
 
+test "equal useful times print alike, though the columns are mended differently" with scenarios {
+  input = """
+    playoff-odds 16 0s 4000 1800us..2ms
+    pitching 10 0s 12000 900us..1ms
+    bullpen 6 0s 3000 2ms
+    fielding 8 2s 2000 4ms..5ms
+    baserunning 4 5s 20000 500us
+    scouting 1 5s 1 12s
+    """
+  expected = """
+    6 jobs on 16 cores. A turn is 10ms, and a switch takes 100µs.
+    Times are in seconds. Spinning and core time are added up over the cores.
+    Under independent scheduling, a thread sleeps once it has spun for its job's limit.
+
+                                    Needs    Gang  Independent      Gang  Independent      Spin  Independent
+    Job           Threads  Arrives  alone  finish       finish  spinning     spinning     limit       sleeps
+    playoff-odds       16     0.00   8.00   23.24        27.57      6.42         5.92  0.000100        58426
+    pitching           10     0.00  12.00   31.30        35.06      6.05         8.63  0.000100        58821
+    bullpen             6     0.00   6.00   14.16        19.08      0.00         1.19  0.000100        10404
+    fielding            8     2.00  10.00   29.29        18.36      8.01         1.39  0.000100        13643
+    baserunning         4     5.00  10.00   31.29        30.42      0.00         2.11  0.000100        19601
+    scouting            1     5.00  12.00   26.20        26.02      0.00         0.00  0.000100            0
+
+    Core time    Gang          Independent
+    useful     395.53   79.0%       395.53   70.5%
+    spinning    20.47    4.1%        19.23    3.4%
+    switching    4.08    0.8%        17.78    3.2%
+    idle        80.77   16.1%       128.45   22.9%
+    total      500.85  100.0%       560.99  100.0%
+
+                       Gang  Independent
+    Last finish       31.30        35.06
+    Mean turnaround   23.92        24.08
+    Jobs done sooner      3            3
+
+    """
+  expect_report("--spin 100us -d 2", input, expected)
+}
+
+test "useful time stays the nearest, and a tie among the others goes to the higher rows"
+    with scenarios {
+  expected = """
+    1 job on 2 cores. A turn is 500ms, and a switch takes 200ms.
+    Times are in seconds. Spinning and core time are added up over the cores.
+
+                           Needs    Gang  Independent      Gang  Independent
+    Job  Threads  Arrives  alone  finish       finish  spinning     spinning
+    a          2        0      1       1            1         0            0
+
+    Core time  Gang          Independent
+    useful        1   53.8%            1   53.8%
+    spinning      1   15.4%            1   15.4%
+    switching     1   15.4%            1   15.4%
+    idle          0   15.4%            0   15.4%
+    total         3  100.0%            3  100.0%
+
+                      Gang  Independent
+    Last finish          1            1
+    Mean turnaround      1            1
+    Jobs done sooner     0            0
+
+    """
+  options = "--cores 2 --quantum 500ms --switch 200ms -d 0"
+  expect_report(options, "a 2 200ms 1 500ms..900ms\n", expected)
+}
+
 // Runs the command on the world's machine and jobs, which it names job0, job1 and so on.
 fn run_on(world: World, options: Str = "") -> CommandResult {
   var input = ""
