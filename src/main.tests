@@ -637,6 +637,7 @@ test "fewer decimals change only the times, and each column still adds up" (seed
     expect rounded_lines.size == exact.lines().size
     for at, line in exact.lines() { expect_line_rounded(line, rounded_lines[at], decimals) }
     for column in 0..2 { expect_column_rounded(exact, rounded, column, decimals) }
+    expect core_times(rounded, 0, decimals)[0] == core_times(rounded, 1, decimals)[0]
   })
 }
 
@@ -650,7 +651,7 @@ fn expect_line_rounded(exact: Str, rounded: Str, decimals: Decimals) {
       unit = 10.pow(6 - decimals)
       shown = read_time(printed[at], decimals) else panic("a time has the wrong decimals")
       expect (shown - micros).abs() < unit
-      if not kinds_of_time.has(words[0]) { expect shown == half_up(micros, unit) }
+      if not kinds_of_time[1..].has(words[0]) { expect shown == half_up(micros, unit) }
     } else {
       expect printed[at] == word
     }

@@ -96,6 +96,9 @@ fn spent(outcome: Outcome, use: Use) -> CoreTime {
 fn rounded_column(outcome: Outcome, decimals: Decimals) -> [CoreTime; 5] {
   claim result[0] + result[1] + result[2] + result[3] == result[Int(Use.total)]
   claim rounding.is_nearest(result[Int(Use.total)], spent(outcome, :total), decimals)
+
+  // Both schedulers do the same work, so how that prints mustn't depend on the rest of the column.
+  claim rounding.is_nearest(result[Int(Use.useful)], outcome.useful, decimals)
   claim every use: Use {
     rounding.is_close(result[Int(use)], spent(outcome, use), decimals)
   }
