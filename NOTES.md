@@ -1,10 +1,7 @@
 # Notes
 
 ## Open questions
-- Should a rounded "Core time" column still add up? `--decimals` asks for each time to be rounded to
-  the nearest, but then 0.4 useful and 0.4 idle would print as 0 and 0, with a total of 1. SPEC.md says
-  that they add up exactly (rule 4), so that wins, in just the columns where the two clash. See "The
-  report" below for how.
+None.
 
 ## Rules that must always hold
 1. A job's threads always start and stop their turns together, under gang scheduling.
@@ -28,6 +25,7 @@
 13. A printed time is less than one unit of its last place away from the exact time.
 14. With six decimals, which is the default, no printed time is changed by rounding.
 15. A job's WORK is simulated exactly as written, or refused.
+16. The two useful times always print alike.
 
 ## Other rules
 Input
@@ -80,9 +78,9 @@ The report
 - Shares are rounded to a tenth of a percent, so they may not add up to 100. The times always do.
 - A time is rounded to the nearest, and a half goes up. It has exactly `--decimals` decimals, and no
   point if that's 0. The heading isn't rounded, and nor is the "Spin limit" column.
-- The one exception is a "Core time" column that wouldn't then add up. Its total is still the nearest,
-  and as few of the other four as it takes are rounded the other way: those closest to a half. In a tie,
-  the higher row gets the larger figure. So the two useful times, though equal, can print a unit apart.
+- The one exception is a "Core time" column that wouldn't then add up. Its useful time and its total
+  are still the nearest. As few of spinning, switching and idle as it takes are rounded the other way:
+  those closest to a half. In a tie, the higher row gets the larger figure.
 - Other figures that agree exactly may not once they're rounded, such as the total and the cores times
   the last finish, or the jobs' spinning and its sum.
 - The shares, the mean turnaround and "Jobs done sooner" come from the exact times, so a job can be

@@ -92,8 +92,8 @@ is rounded down to a microsecond, since what it loses is lost only once.
 | `-d`, `--decimals N` | How many decimals a time is printed with, from 0 to 6 | 6 |
 
 A time is rounded to the nearest, and a half goes up. But a "Core time" column always adds up to its
-total, so where the nearest times wouldn't, one or two of them are rounded the other way. The heading
-and the spin limits aren't rounded.
+total, so where the nearest times wouldn't, one or two of spinning, switching and idle are rounded the
+other way. The two useful times always print alike. The heading and the spin limits aren't rounded.
 
 It exits with 1 for a mistake in the jobs, 2 for a wrong option or a file that can't be read, and 3
 if the report couldn't be written.
@@ -170,9 +170,9 @@ in src/history.stet):
 
 **Rounding,** to any number of decimals (src/rounding.stet and src/report.stet):
 - Rounding a single time gives the nearest, and a half goes up.
-- In a "Core time" column, the total is the nearest, and the four rounded times add up to it. Each is
-  less than one unit of its last place from the exact time, and is the nearest if the nearest times
-  add up.
+- In a "Core time" column, useful time and the total are the nearest, and the four rounded times add
+  up to that total. Each is less than one unit of its last place from the exact time, and is the
+  nearest if the nearest times add up.
 - Rounding to six decimals changes no time.
 
 **Where the proofs stop.** They cover runs that reach their end. They don't rule out a crash, or a

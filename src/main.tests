@@ -456,20 +456,20 @@ test "a column adds up even where the nearest times wouldn't" with scenarios {
     // 0.4 useful and 0.4 idle would both go down, and their total up.
     short = run_command("-c 1 -s 0s -d 0", input: "a 1 400ms 1 400ms").stdout
     expect short.contains("""
-      useful        1   50.0%            1   50.0%
+      useful        0   50.0%            0   50.0%
       spinning      0    0.0%            0    0.0%
       switching     0    0.0%            0    0.0%
-      idle          0   50.0%            0   50.0%
+      idle          1   50.0%            1   50.0%
       total         1  100.0%            1  100.0%
       """)
 
     // 0.55 useful and 0.75 idle would both go up, and their total down.
     over = run_command("-c 1 -s 0s -d 0", input: "a 1 750ms 1 550ms").stdout
     expect over.contains("""
-      useful        0   42.3%            0   42.3%
+      useful        1   42.3%            1   42.3%
       spinning      0    0.0%            0    0.0%
       switching     0    0.0%            0    0.0%
-      idle          1   57.7%            1   57.7%
+      idle          0   57.7%            0   57.7%
       total         1  100.0%            1  100.0%
       """)
   })

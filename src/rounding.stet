@@ -44,11 +44,12 @@ pub fn nearest(micros: CoreTime, decimals: Decimals) -> CoreTime {
   (micros + step / 2) / step * step
 }
 
-// Rounds the four kinds of core time so that they add up to their rounded total. All are rounded
-// down, and then those that lost the most go up a unit, until none is missing. If the nearest times
-// add up, that gives just those.
+// Rounds the four kinds of core time so that they add up to their rounded total. The first, which
+// is useful time, goes to the nearest. The others are rounded down, and then those that lost the
+// most go up a unit, until none is missing. If the nearest times add up, that gives just those.
 pub fn adding_up(parts: [CoreTime; 4], decimals: Decimals) -> [CoreTime; 4] {
   claim is_nearest(result.sum(), parts.sum(), decimals) by { cases decimals }
+  claim is_nearest(result[0], parts[0], decimals)
   claim every at in 0..4 { is_close(result[at], parts[at], decimals) }
   claim if decimals == 6 { result == parts }
 
@@ -58,28 +59,29 @@ pub fn adding_up(parts: [CoreTime; 4], decimals: Decimals) -> [CoreTime; 4] {
   }
 
   step = unit(decimals)
-  lost = [parts[0] % step, parts[1] % step, parts[2] % step, parts[3] % step]
-  missing = nearest(lost.sum(), decimals) / step
+  odd = parts[0] % step
+  lost = [parts[1] % step, parts[2] % step, parts[3] % step]
+  missing = (nearest(odd + lost.sum(), decimals) - nearest(odd, decimals)) / step
   goes_up = largest(lost, missing)
   [
-    parts[0] - lost[0] + if goes_up[0] { step } else { 0 },
-    parts[1] - lost[1] + if goes_up[1] { step } else { 0 },
-    parts[2] - lost[2] + if goes_up[2] { step } else { 0 },
-    parts[3] - lost[3] + if goes_up[3] { step } else { 0 },
+    nearest(parts[0], decimals),
+    parts[1] - lost[0] + if goes_up[0] { step } else { 0 },
+    parts[2] - lost[1] + if goes_up[1] { step } else { 0 },
+    parts[3] - lost[2] + if goes_up[2] { step } else { 0 },
   ]
 }
 
 // Marks this many of the largest values. The earlier one wins a tie.
-fn largest(values: [Int; 4], count: Int) -> [Bool; 4] {
-  require 0 <= count <= 4
-  claim Int(result[0]) + Int(result[1]) + Int(result[2]) + Int(result[3]) == count
-  claim every a in 0..4 {
-    every b in 0..4 {
+fn largest(values: [Int; 3], count: Int) -> [Bool; 3] {
+  require 0 <= count <= 3
+  claim Int(result[0]) + Int(result[1]) + Int(result[2]) == count
+  claim every a in 0..3 {
+    every b in 0..3 {
       if result[a] and not result[b] { values[a] >= values[b] }
     }
   }
 
-  var marks = [false; 4]
+  var marks = [false; 3]
   for at, value in values {
     ahead = values[..at].count(other => other >= value) + values[at..].count(other => other > value)
     marks[at] = ahead < count
@@ -105,7 +107,7 @@ test adding_up {
 
   // They would be one unit short, or two.
   [13, 24, 30, 1], 5 => [10, 30, 30, 0]
-  [4, 4, 3, 4], 5    => [10, 10, 0, 0]
+  [4, 4, 3, 4], 5    => [0, 10, 0, 10]
 
   // They would be one unit over, or two.
   [17, 26, 0, 38], 5 => [20, 20, 0, 40]

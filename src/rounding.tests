@@ -1,16 +1,17 @@
 import ./machine
 
-// Starts from the nearest times, and moves one at a time until they add up, as NOTES.md says.
+// Starts from the nearest times, and moves one at a time until they add up, as NOTES.md says. The
+// first is useful time, which is never moved.
 fn mended(parts: [CoreTime; 4], step: Int) -> [CoreTime; 4] {
   var rounded = parts
   for edit part in rounded { part = rounded_to(part, step) }
   total = rounded_to(parts.sum(), step)
   while rounded.sum() != total {
-    errors = List.filled_by(4, at => (rounded[at] - parts[at], at))
+    errors = [1, 2, 3].map(at => (rounded[at] - parts[at], at))
     if rounded.sum() < total {
-      rounded[(errors.min() else panic("there are four")).1] += step
+      rounded[(errors.min() else panic("there are three")).1] += step
     } else {
-      rounded[(errors.max() else panic("there are four")).1] -= step
+      rounded[(errors.max() else panic("there are three")).1] -= step
     }
   }
 
