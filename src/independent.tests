@@ -101,6 +101,35 @@ test "a sleep takes no more steps for being long" {
   expect outcome.elapsed == end_of_time and outcome.idle == 0
 }
 
+// The first job has a billion barriers or more. Others share its cores at the start, and one does
+// again later. All the while, hundreds come and go on the cores that it leaves free.
+test "a job that sleeps takes no more steps for being long, once its cores are its own" (
+  seed: u32,
+) {
+  var rng = random.new(seed)
+  World { machine: drawn, jobs: visitors } = random_world(edit rng)
+  machine = Machine { ..drawn, cores: max(drawn.cores, 3), switch: rng.below(drawn.quantum) }
+  threads = rng.between(2, machine.cores - 1)
+  slowest = rng.between(1, 30)
+  long = Job {
+    ..job(threads, 0, rng.between(1_000_000_000, 1_000_000_000_000), slowest),
+    fastest: rng.between(1, slowest),
+    spin_limit: rng.below(slowest),
+  }
+
+  var jobs = [long, job(machine.cores, 1_000_000_000, 3, 5)] + visitors
+  sharers = jobs.size
+  for at in 1..=500 {
+    jobs.push(Job { ..eager(3, 1, 9), threads: machine.cores - threads, arrival: at * 1_000_001 })
+  }
+
+  var steps_alone = 0
+  simulate(machine, jobs, stint => {
+    if stint.job == 0 { steps_alone += 1 } else if stint.job < sharers { steps_alone = 0 }
+    expect steps_alone <= 100 * threads
+  })
+}
+
 // A thread is in its core's queue unless it's at a barrier and has spun there for its limit. The
 // model has already opened the barriers that are due.
 fn sleep_and_wake(edit model: Model, edit queues: [List<Int>]) {
