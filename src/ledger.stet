@@ -15,6 +15,14 @@ pub data Stint {
   ends_in_sleep: Bool = false,
 } where cores != 0, from <= starts <= until
 
+pub fn Stint.delayed(self, delay: Micros) -> Stint {
+  Stint { ..self, from: @from + delay, starts: @starts + delay, until: @until + delay }
+}
+
+// Stints that happen over and over. These are the first lap's, which begins at `from`.
+pub data Cycle { from: Micros, period: Micros, laps: Int, stints: List<Stint> }
+  where laps >= 2, stints.all(stint => from <= stint.from and stint.until <= from + period)
+
 // Microseconds, added up over cores.
 pub type CoreTime = Int where it >= 0
 
@@ -105,6 +113,24 @@ pub inline fn Ledger.book(edit self, stint: Stint) {
   prove booked == stint.cores.count_ones()
   @accounts[stint.job].finish = max(@accounts[stint.job].finish, stint.until)
   if stint.ends_in_sleep { @accounts[stint.job].sleeps += stint.cores.count_ones() }
+}
+
+// Does the same as booking each lap in turn, and takes no longer for there being many.
+pub fn Ledger.book_cycle(edit self, cycle: Cycle) {
+  for stint in cycle.stints { @book(stint) }
+  for stint in cycle.stints {
+    @book(stint.delayed((cycle.laps - 1) * cycle.period))
+    @book_in_gap(stint, cycle.laps - 2)
+  }
+}
+
+// Books copies of a stint in time that was taken to be idle.
+fn Ledger.book_in_gap(edit self, stint: Stint, copies: Int) {
+  threads = copies * stint.cores.count_ones()
+  @idle -= threads * (stint.until - stint.from)
+  @switching += threads * (stint.starts - stint.from)
+  @accounts[stint.job].running += threads * (stint.until - stint.starts)
+  if stint.ends_in_sleep { @accounts[stint.job].sleeps += threads }
 }
 
 // Call this once every job has finished. A running thread either computes or spins, so all that a

@@ -35,6 +35,39 @@ test "each thread that falls asleep is counted for its own job" {
   expect ledger.close([pair(), pair()]).jobs.map(job => job.sleeps) == [0, 3]
 }
 
+// One of the job's threads sleeps twice in each lap of 20, and the other two never do.
+fn uneven_cycle(laps: Int) -> Cycle {
+  stints = [
+    Stint { job: 0, cores: 0b001, from: 5, starts: 6, until: 10, ends_in_sleep: true },
+    Stint { job: 0, cores: 0b110, from: 5, starts: 5, until: 25 },
+    Stint { job: 0, cores: 0b001, from: 14, starts: 16, until: 19, ends_in_sleep: true },
+  ]
+  Cycle { from: 5, period: 20, laps, stints: copy stints[..] }
+}
+
+test "a cycle counts the same as its laps would, one at a time" {
+  cycle = uneven_cycle(each(2, 3, 1000))
+  var at_once = Ledger.new(4, 1), by_lap = Ledger.new(4, 1)
+  at_once.book_cycle(cycle)
+  for lap in 0..cycle.laps {
+    for stint in cycle.stints { by_lap.book(stint.delayed(20 * lap)) }
+  }
+
+  expect at_once == by_lap
+}
+
+test "a cycle can't begin or end on a core that's taken" {
+  from = each(0, 1990)
+  sim.allow_panics(1)
+  expect tasks.isolated(() => {
+    var ledger = Ledger.new(4, 2)
+    other = Stint { job: 1, cores: 0b001, from, starts: from, until: from + 6 }
+    if from == 0 { ledger.book(other) }
+    ledger.book_cycle(uneven_cycle(100))
+    if from > 0 { ledger.book(other) }
+  }) fails tasks.StopReport { .. }
+}
+
 test "a core can't be booked twice" {
   sim.allow_panics(1)
   expect tasks.isolated(() => {
