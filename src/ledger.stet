@@ -23,6 +23,8 @@ pub fn Stint.delayed(self, delay: Micros) -> Stint {
 pub data Cycle { from: Micros, period: Micros, laps: Int, stints: List<Stint> }
   where laps >= 2, stints.all(stint => from <= stint.from and stint.until <= from + period)
 
+pub type Entry = stint(Stint) | cycle(Cycle)
+
 // Microseconds, added up over cores.
 pub type CoreTime = Int where it >= 0
 
@@ -74,6 +76,13 @@ pub fn Ledger.new(cores: CoreCount, job_count: Size) -> Ledger {
 }
 
 pub spec fn Ledger.cores(self) -> Int { @booked_until.size }
+
+pub inline fn Ledger.enter(edit self, entry: Entry) {
+  match entry {
+    :stint(stint) => @book(stint)
+    :cycle(cycle) => @book_cycle(cycle)
+  }
+}
 
 // Any gap since a core's last stint was idle.
 pub inline fn Ledger.book(edit self, stint: Stint) {
