@@ -3,13 +3,27 @@ import ./audit { audit_sleeping, audited, full_size_world }
 import ./ledger { Ledger, Outcome }
 import ./machine { OutOfTime, end_of_time }
 import ./model {
-  Model, World, crowded_world, long_world, random_world, season_world, with_spin_limits, work,
+  Model, World, crowded_world, long_world, quiet_world, random_world, season_world,
+  with_spin_limits, work,
 }
 
 fn outcome_of(machine: Machine, jobs: [Job]) -> Outcome {
   var ledger = Ledger.new(machine.cores, jobs.size)
-  simulate(machine, jobs, stint => ledger.book(stint))
+  simulate(machine, jobs, entry => ledger.enter(entry))
   ledger.close(jobs)
+}
+
+// Returns every stint of a run, with each cycle written out in full.
+fn stints_of(machine: Machine, jobs: [Job]) -> List<Stint> {
+  var stints = List<Stint>()
+  simulate(machine, jobs, entry => match entry {
+    :stint(stint) => stints.push(stint)
+    :cycle(cycle) => for lap in 0..cycle.laps {
+      for stint in cycle.stints { stints.push(stint.delayed(lap * cycle.period)) }
+    }
+  })
+
+  stints
 }
 
 fn job(threads: Int, arrival: Int, barriers: Int, length: Int) -> Job {
@@ -47,11 +61,11 @@ fn eager(barriers: Int, fastest: Int, slowest: Int) -> Job {
 // cores tick as above, and take 1 to switch.
 fn schedule(core: Core, jobs: [Job]) -> Text {
   var stints = List<Text>()
-  simulate(Machine { ..two_cores, switch: 1 }, jobs, stint => {
-    if not masks.has(stint.cores, core) { return }
+  for stint in stints_of(Machine { ..two_cores, switch: 1 }, jobs) {
+    if not masks.has(stint.cores, core) { continue }
     ending = if stint.ends_in_sleep { "z" } else { "" }
     stints.push("{stint.job}:{stint.from}-{stint.starts}-{stint.until}{ending}")
-  })
+  }
 
   stints.join(" ")
 }
@@ -80,9 +94,9 @@ test "threads that wake together join in the order of their lines, and not of th
   // The jobs' slow threads are on cores 1 and 2, and both get to their first barrier at 8.
   var order = List<(Int, Int)>()
   jobs = [Job { ..eager(2, 1, 7), arrival: 1 }, eager(2, 1, 8)]
-  simulate(Machine { cores: 3, quantum: 100, switch: 0 }, jobs, stint => {
+  for stint in stints_of(Machine { cores: 3, quantum: 100, switch: 0 }, jobs) {
     if stint.cores == 1 { order.push((stint.job, stint.from)) }
-  })
+  }
 
   expect order == [(1, 0), (0, 1), (0, 8), (1, 9)]
 }
@@ -124,8 +138,13 @@ test "a job that sleeps takes no more steps for being long, once its cores are i
   }
 
   var steps_alone = 0
-  simulate(machine, jobs, stint => {
-    if stint.job == 0 { steps_alone += 1 } else if stint.job < sharers { steps_alone = 0 }
+  simulate(machine, jobs, entry => {
+    (number, steps) = match entry {
+      :stint(stint) => (stint.job, 1)
+      :cycle(cycle) => (cycle.stints[0].job, cycle.stints.size)
+    }
+
+    if number == 0 { steps_alone += steps } else if number < sharers { steps_alone = 0 }
     expect steps_alone <= 100 * threads
   })
 }
@@ -224,16 +243,40 @@ test "it agrees with the model when the threads of dozens of jobs sleep" (seed: 
   expect_as_modeled(with_spin_limits(world, edit rng))
 }
 
+test "it agrees with the model when sleepers have their cores to themselves for a while" (
+  seed: u32,
+) {
+  var rng = random.new(seed)
+  for _ in 0..3 {
+    world = quiet_world(edit rng)
+    expect_as_modeled(world)
+    audit_with_sleeping(world)
+  }
+}
+
+test "a job may arrive at any moment of another's rounds" {
+  for switch in [0, 1, 4, 9] {
+    for arrival in 0..120 {
+      long = Job { ..job(3, 0, 12, 7), fastest: 1, spin_limit: 2 }
+      jobs = [long, job(1 + arrival % 3, arrival, 1, 3)]
+      expect_as_modeled(World { machine: Machine { cores: 3, quantum: 10, switch }, jobs })
+    }
+  }
+}
+
+test "a job whose sleeps take it past the clock is refused" {
+  machine = Machine { ..two_cores, switch: 9 }
+  expect outcome_of(machine, [eager(end_of_time / 3, 1, 2)]) fails OutOfTime {}
+}
+
 test "at full size, the audit passes" (seed: u32) {
-  var rng = random.new(seed), stints = List<Stint>()
+  var rng = random.new(seed)
   world = full_size_world(edit rng)
-  simulate(world.machine, world.jobs, stint => stints.push(stint))
-  audited(world, stints)
+  audited(world, stints_of(world.machine, world.jobs))
 }
 
 fn audit_with_sleeping(world: World) {
-  var stints = List<Stint>()
-  simulate(world.machine, world.jobs, stint => stints.push(stint))
+  stints = stints_of(world.machine, world.jobs)
   audited(world, stints)
   audit_sleeping(world, stints)
 }

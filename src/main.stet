@@ -97,7 +97,7 @@ fn independent_outcome(machine: Machine, given: [Job]) -> Outcome {
   }
 
   var ledger = Ledger.new(machine.cores, given.size)
-  independent.simulate(machine, given, stint => ledger.book(stint))
+  independent.simulate(machine, given, entry => ledger.enter(entry))
   ledger.close(given)
 }
 

@@ -72,6 +72,30 @@ pub fn crowded_world(edit rng: random.Rng) -> World {
   World { machine, jobs }
 }
 
+// Jobs that sleep, and mostly have their cores to themselves. Brief ones arrive at any point of
+// their rounds, and a switch can be longer than a round's work.
+pub fn quiet_world(edit rng: random.Rng) -> World {
+  cores = rng.between(2, [4, 12, 64][rng.below(3)])
+  quantum = rng.between(1, 20)
+  machine = Machine { cores, quantum, switch: rng.below(quantum) }
+  var jobs = List<Job>()
+  for at in 0..rng.between(1, 10) {
+    is_long = at == 0 or rng.below(8) == 0
+    slowest = rng.between(1, 16)
+    jobs.push(Job {
+      name: "job",
+      threads: rng.between(1, cores),
+      arrival: if at == 0 { 0 } else { rng.below(600) },
+      barriers: rng.between(1, if is_long { 100 } else { 2 }),
+      fastest: rng.between(1, slowest),
+      slowest,
+      spin_limit: rng.below(slowest),
+    })
+  }
+
+  World { machine, jobs }
+}
+
 // The sample in season.jobs with the default options, cut to a fiftieth of its length.
 pub fn season_world() -> World {
   jobs = [

@@ -43,7 +43,7 @@ pub type Team {
   threads: List<Thread>,  // by core, from the lowest
   slowest: Micros,
   spin_limit: Micros?,
-  barriers_left: Int,
+  pub readonly barriers_left: Int,
   pub readonly running: Mask = 0,
   pub readonly asleep: Mask = 0,
   holding_up: Mask,         // the stopped threads that haven't reached the next barrier
