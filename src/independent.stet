@@ -25,7 +25,6 @@ type Scheduler {
   awake: Loads,  // the same, without the sleepers
   busy: Mask = 0,
   solo_cores: Mask = 0,  // these aren't in `busy` or `awake`
-  shared: Mask = 0,      // the cores with more than one thread, asleep or awake
 
   // Cores of the jobs that begin a round at this moment, and are likely to sleep.
   sleepy: Mask = 0,
@@ -51,7 +50,7 @@ pub fn simulate(machine: Machine, jobs: [Job], record: fn(Entry)) {
     next_arrival = if arrivals.first() is some(job) { Int(jobs[job].arrival) } else { not_due }
 
     // A tick changes nothing on a core that has only one thread awake.
-    crowded = scheduler.awake.crowded()
+    crowded = scheduler.awake.crowded
     while crowded != 0 {
       tick = timers.next(crowded)
       if tick.time >= min(next_arrival, scheduler.earliest_event) { break }
@@ -77,7 +76,6 @@ fn Scheduler.idle_cores(self) -> Mask { masks.first(@machine.cores) & ~(@busy | 
 fn Scheduler.admit(edit self, number: Size, jobs: [Job], record: fn(Entry)) {
   job = jobs[number]
   cores = @loads.occupy(masks.first(@machine.cores), job.threads)
-  @shared = @loads.crowded()
   while @solos.find_where(solo => not masks.are_apart(solo.cores, cores)) is some(at) {
     @interrupt(@solos.swap_remove(at), jobs, job.arrival, record)
   }
@@ -89,12 +87,12 @@ fn Scheduler.admit(edit self, number: Size, jobs: [Job], record: fn(Entry)) {
 
 // Makes a solo of each sleepy job that has its cores to itself. Its threads have all been started.
 fn Scheduler.begin_solos(edit self, jobs: [Job], now: Micros, record: fn(Entry)) {
-  var unseen = replace(edit @sleepy, 0) & ~@shared
+  var unseen = replace(edit @sleepy, 0) & ~@loads.crowded
   while unseen != 0 {
     job = @queues[unseen.trailing_zeros()].job
     cores = @team(job).cores
     unseen &= ~cores
-    if not masks.are_apart(cores, @shared) { continue }
+    if not masks.are_apart(cores, @loads.crowded) { continue }
 
     // A thread that's partway through a switch puts this off until the next barrier.
     woken = @cores_where(cores, queue => queue.from == now)
@@ -200,7 +198,6 @@ fn Scheduler.handle_events(edit self, now: Micros, record: fn(Entry)) {
       masks.each_core(team.running, core => record(:stint(@queues[core].stint(core, now))))
       @busy &= ~team.running
       @loads.vacate(team.cores)
-      @shared = @loads.crowded()
       @awake.vacate(team.cores & ~team.asleep)
       @teams[job] = none
       continue

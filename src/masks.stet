@@ -42,7 +42,10 @@ pub inline fn each_core(mask: Mask, visit: fn(Core)) {
 }
 
 // Counts the threads that live on each core, so that new ones can go where there are fewest.
-pub type Loads { threads: [Int; max_cores] = [0; max_cores] }
+pub type Loads {
+  threads: [Int; max_cores] = [0; max_cores],
+  pub readonly crowded: Mask = 0,  // the cores that have more than one thread
+}
 
 pub fn Loads.new() -> Loads { Loads {} }
 
@@ -59,25 +62,19 @@ pub fn Loads.occupy(edit self, offered: Mask, count: CoreCount) -> Mask {
 
     core = @lightest(offered & ~chosen)
     chosen |= only(core)
-    @threads[core] += 1
+    @change(core, 1)
   }
 
   chosen
 }
 
-pub fn Loads.add(edit self, cores: Mask) {
-  each_core(cores, core => { @threads[core] += 1 })
-}
+pub fn Loads.add(edit self, cores: Mask) { each_core(cores, core => @change(core, 1)) }
 
-pub fn Loads.vacate(edit self, cores: Mask) {
-  each_core(cores, core => { @threads[core] -= 1 })
-}
+pub fn Loads.vacate(edit self, cores: Mask) { each_core(cores, core => @change(core, -1)) }
 
-// Returns the cores that have more than one thread.
-pub fn Loads.crowded(self) -> Mask {
-  var cores: Mask = 0
-  for core, threads in @threads { cores |= u64(threads > 1) << core }
-  cores
+inline fn Loads.change(edit self, core: Core, threads: Int) {
+  @threads[core] += threads
+  @crowded = (@crowded & ~only(core)) | (u64(@threads[core] > 1) << core)
 }
 
 fn Loads.lightest(self, offered: Mask) -> Core {

@@ -15,9 +15,10 @@ test "threads go to the least loaded of the cores that are offered" {
   expect loads.occupy(0b1111, 3) == 0b0111
   expect loads.occupy(0b1111, 2) == 0b1001
   expect loads.occupy(0b0011, 1) == 0b0010
-  expect loads.crowded() == 0b0011
+  expect loads.crowded == 0b0011
 
   loads.vacate(0b0111)
+  expect loads.crowded == 0
   expect loads.occupy(0b1111, 1) == 0b0100
 }
 
