@@ -709,6 +709,19 @@ fn expect_refused_just_past_the_clock(world: World) {
   })
 }
 
+test "jobs that plainly outlast the clock are refused at once, with no pictures" with scenarios {
+  with_tool(() => {
+    for input in ["a 16 0s 1 600y\nb 16 0s 1 600y\n", "a 16 999y 1 2y\n"] {
+      for options in ["", "--matrix"] {
+        expect run_command(options, input: input)
+          == refusal(1, "the jobs wouldn't finish within 1,000 years")
+      }
+
+      expect run_command("", input: "{input}c 0 0s 1 1ms\n").stderr.contains("THREADS must be")
+    }
+  })
+}
+
 test "--matrix draws each change before the report, with fills and merges" with scenarios {
   input = "a 2 0s 1 10ms\nb 2 0s 1 50ms\nc 2 0s 1 50ms\nd 2 0s 1 20ms\n"
   pictures = """
