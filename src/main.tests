@@ -722,6 +722,45 @@ test "jobs that plainly outlast the clock are refused at once, with no pictures"
   })
 }
 
+// Jobs that need all the time that the cores have, and of which one needs the clock's last moment.
+// A turn is a century, so that they're quick to simulate.
+fn brimming_world(edit rng: random.Rng) -> World {
+  cores = rng.between(1, 64)
+  var jobs = List<Job>(), left = cores * end_of_time
+  while left > 0 {
+    threads = rng.between(1, min(cores, left))
+    most = min(left / threads, end_of_time)
+    barriers = rng.between(1, min(most, 1000))
+    slowest = rng.between(max(most / barriers / 2, 1), most / barriers)
+    fastest = rng.between(1, slowest)
+    jobs.push(Job { name: "job", threads, arrival: 0, barriers, fastest, slowest })
+    left -= threads * barriers * slowest
+  }
+
+  edit late = jobs[rng.below(jobs.size)]
+  late.arrival = end_of_time - late.barriers * late.slowest
+  World { machine: Machine { cores, quantum: end_of_time / 10, switch: 0 }, jobs }
+}
+
+test "a run is refused before it begins just if a job, or all together, need more than the clock" (
+  seed: u32,
+) with scenarios {
+  var rng = random.new(seed)
+  world = brimming_world(edit rng)
+  speck = Job { name: "job", threads: 1, arrival: 0, barriers: 1, fastest: 1, slowest: 1 }
+  with_tool(() => {
+    expect run_on(world, "--matrix").stdout.starts_with("At ")
+    for too_much in [
+      postponed(world, 1),
+      World { ..world, jobs: world.jobs + [speck] },
+      World { ..world, jobs: List.filled(6, world.jobs).flat_map(some_jobs => some_jobs) },
+    ] {
+      expect run_on(too_much, "--matrix")
+        == refusal(1, "the jobs wouldn't finish within 1,000 years")
+    }
+  })
+}
+
 test "--matrix draws each change before the report, with fills and merges" with scenarios {
   input = "a 2 0s 1 10ms\nb 2 0s 1 50ms\nc 2 0s 1 50ms\nd 2 0s 1 20ms\n"
   pictures = """
