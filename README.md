@@ -98,6 +98,12 @@ other way. The two useful times always print alike. The heading and the spin lim
 It exits with 1 for a mistake in the jobs, 2 for a wrong option or a file that can't be read, and 3
 if the report couldn't be written.
 
+Jobs that wouldn't finish within 1,000 years count as a mistake. Once every line has been read, they're
+refused at once, with nothing on standard output, if a job's arrival plus its "Needs alone" is more
+than that. So they are if threads times "Needs alone", added up over the jobs, is more than the cores
+times 1,000 years. Any other run that outlasts the clock is only refused on reaching its end, which can
+take a day or more.
+
 ## The two schedulers
 **Gang scheduling** keeps a matrix, with a column for each core and a row for each turn. A job goes
 in the fullest row that has room. Rows merge once they have no core in common, and a job also runs

@@ -44,6 +44,12 @@ pub fn Job.total_work(self) -> Int {
   @barriers * per_barrier
 }
 
+// Says whether the jobs would outlast the clock even as gangs that never switch and leave no hole.
+pub fn plainly_outlast_the_clock(jobs: [Job], cores: CoreCount) -> Bool {
+  jobs.any(job => job.arrival + job.time_alone() > end_of_time)
+    or jobs.sum(job => i128(job.threads) * job.time_alone()) > cores * end_of_time
+}
+
 // Returns the jobs' positions, by arrival. Those that arrive together stay in the order given.
 pub fn in_arrival_order(jobs: [Job]) -> List<Size> {
   claim result.size == jobs.size and every job in result { job < jobs.size }

@@ -110,6 +110,7 @@ fn run(options: Options) {
 
   spin_limit = options.spin.map(limit => Micros(limit.micros()))
   given = read_jobs(options.file?.path(), machine.cores, spin_limit)
+  if jobs.plainly_outlast_the_clock(given, machine.cores) { fail OutOfTime {} }
   ganged = gang_outcome(machine, given, options.matrix, options.decimals)
   print(report(machine, given, ganged, independent_outcome(machine, given), options.decimals))
 }
