@@ -67,6 +67,11 @@ Mean turnaround   23.915083    24.084354
 Jobs done sooner          3            3
 ```
 
+Don't read much into so close a result: **the order of the lines can decide the winner.** Jobs that
+arrive together are taken in the order given. Swap the last two, which both arrive at 5s, and gang
+scheduling is no longer ahead on mean turnaround, by 23.9 s to 24.1 s, but behind, by 25.1 s to 21.3 s.
+So try such lines in other orders before you choose a scheduler.
+
 ## Jobs
 Give a file, or standard input, with a line for each job. `#` begins a comment.
 

@@ -259,6 +259,21 @@ test "the sample morning, with threads that sleep after 100us" with scenarios {
   expect_report("--spin 100us", input, expected)
 }
 
+test "swapping the sample's last two jobs changes the winner, as the README warns" with scenarios {
+  input = """
+    playoff-odds   16       0s       4000      1800us..2ms
+    pitching       10       0s       12000     900us..1ms
+    bullpen        6        0s       3000      2ms
+    fielding       8        2s       2000      4ms..5ms
+    scouting       1        5s       1         12s
+    baserunning    4        5s       20000     500us
+    """
+  with_tool(() => {
+    printed = run_command("--spin 100us -d 1", input: input).stdout
+    expect printed.contains("Mean turnaround   25.1         21.3\n")
+  })
+}
+
 test "the report says nothing of sleeping if every job spins forever" with scenarios {
   input = "a 2 0s 2 100us..500us spin=forever\n"
   expected = """
