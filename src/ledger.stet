@@ -78,6 +78,8 @@ pub fn Ledger.new(cores: CoreCount, job_count: Size) -> Ledger {
 pub spec fn Ledger.cores(self) -> Int { @booked_until.size }
 
 pub inline fn Ledger.enter(edit self, entry: Entry) {
+  claim @cores() == old @cores() and @accounts.size == old @accounts.size
+
   match entry {
     :stint(stint) => @book(stint)
     :cycle(cycle) => @book_cycle(cycle)
@@ -126,9 +128,28 @@ pub inline fn Ledger.book(edit self, stint: Stint) {
 
 // Does the same as booking each lap in turn, and takes no longer for there being many.
 pub fn Ledger.book_cycle(edit self, cycle: Cycle) {
-  for stint in cycle.stints { @book(stint) }
-  for stint in cycle.stints {
-    @book(stint.delayed((cycle.laps - 1) * cycle.period))
+  claim @cores() == old @cores() and @accounts.size == old @accounts.size
+  claim @switching == old @switching + switching_in(cycle.stints, cycle.laps)
+  claim have_counted(old @accounts, @accounts, cycle.stints, cycle.laps)
+  claim have_finished(old @accounts, @accounts, cycle.stints, (cycle.laps - 1) * cycle.period)
+
+  // The first lap and the last go on the cores, and the others in the gap between them.
+  for at, stint in cycle.stints {
+    invariant @switching == old @switching + switching_in(cycle.stints[..at], 1)
+    invariant have_counted(old @accounts, @accounts, cycle.stints[..at], 1)
+    invariant have_finished(old @accounts, @accounts, cycle.stints[..at], 0)
+
+    @book(stint)
+  }
+
+  spec first = self
+  delay = Micros((cycle.laps - 1) * cycle.period)
+  for at, stint in cycle.stints {
+    invariant @switching == first.switching + switching_in(cycle.stints[..at], cycle.laps - 1)
+    invariant have_counted(first.accounts, @accounts, cycle.stints[..at], cycle.laps - 1)
+    invariant have_finished(first.accounts, @accounts, cycle.stints[..at], delay)
+
+    @book(stint.delayed(delay))
     @book_in_gap(stint, cycle.laps - 2)
   }
 }
@@ -140,6 +161,37 @@ fn Ledger.book_in_gap(edit self, stint: Stint, copies: Int) {
   @switching += threads * (stint.starts - stint.from)
   @accounts[stint.job].running += threads * (stint.until - stint.starts)
   if stint.ends_in_sleep { @accounts[stint.job].sleeps += threads }
+}
+
+spec fn switching_in(stints: [Stint], laps: Int) -> Int {
+  laps * stints.sum(stint => stint.cores.count_ones() * (stint.starts - stint.from))
+}
+
+// Says that each job has gained the running time and the sleeps of its own stints, once for each
+// lap.
+spec fn have_counted(before: [Account], after: [Account], stints: [Stint], laps: Int) -> Bool {
+  after.size == before.size and every job, account in after {
+    account.running == before[job].running + laps * stints.sum(stint => running_for(job, stint))
+      and account.sleeps == before[job].sleeps + laps * stints.sum(stint => sleeps_for(job, stint))
+  }
+}
+
+spec fn running_for(job: Int, stint: Stint) -> Int {
+  if stint.job == job { stint.cores.count_ones() * (stint.until - stint.starts) } else { 0 }
+}
+
+spec fn sleeps_for(job: Int, stint: Stint) -> Int {
+  if stint.job == job and stint.ends_in_sleep { stint.cores.count_ones() } else { 0 }
+}
+
+// Says that each job's finish has moved on to the end of its latest stint, after this delay.
+spec fn have_finished(before: [Account], after: [Account], stints: [Stint], delay: Int) -> Bool {
+  after.size == before.size and every job, account in after {
+    account.finish >= before[job].finish
+      and (every stint in stints { stint.job != job or stint.until + delay <= account.finish })
+      and (account.finish == before[job].finish
+        or any stint in stints { stint.job == job and stint.until + delay == account.finish })
+  }
 }
 
 // Call this once every job has finished. A running thread either computes or spins, so all that a
