@@ -65,3 +65,35 @@ Last finish       28800.020900  56298.453207
 Mean turnaround    9600.027166  18766.158156
 Jobs done sooner             1             2
 END
+
+# The figures below came from simulating every sleep. This job runs for eight hours.
+echo 'a 32 0s 28800000 500us..1ms' > jobs
+check -c 64 --spin 100us <<'END'
+Core time            Gang             Independent
+useful      690768.000000   37.5%   690768.000000   37.5%
+spinning    230832.000000   12.5%    77860.800000    4.2%
+switching        0.003200    0.0%    63360.001300    3.4%
+idle        921600.003200   50.0%  1011211.205100   54.9%
+total      1843200.006400  100.0%  1843200.006400  100.0%
+
+                          Gang   Independent
+Last finish       28800.000100  28800.000100
+Mean turnaround   28800.000100  28800.000100
+Jobs done sooner             0             0
+END
+
+# This one has 62 others beside it.
+awk 'BEGIN { print "a 2 0s 10000000 100us..1ms"; for (i = 0; i < 62; i++) print "s 1 0s 1 3h" }' > jobs
+check -c 64 --spin 10us <<'END'
+Core time           Gang            Independent
+useful     680600.000000   98.5%  680600.000000   98.5%
+spinning     9000.000000    1.3%     100.000000    0.0%
+switching       0.006400    0.0%    1000.006300    0.1%
+idle         1600.000000    0.2%    9500.000100    1.4%
+total      691200.006400  100.0%  691200.006400  100.0%
+
+                          Gang   Independent
+Last finish       10800.000100  10800.000100
+Mean turnaround   10787.301687  10787.301687
+Jobs done sooner             0             0
+END
