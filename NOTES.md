@@ -26,11 +26,15 @@ None.
 14. With six decimals, which is the default, no printed time is changed by rounding.
 15. A job's WORK is simulated exactly as written, or refused.
 16. The two useful times always print alike.
+17. While a job has its cores to itself, it costs about as much to simulate as if it never slept, and
+    every figure stays exact.
 
 ## Other rules
 Input
 - A line ends in LF, CR LF or a CR alone.
 - WORK has to be at least a microsecond.
+- In WORK and `spin=`, as in the options, a time in several units is refused if one of its parts has a
+  fraction of a nanosecond, even where the parts add up to whole microseconds.
 - A spin limit is from 0s to 1,000 years. Only a job's line can say `forever`: `--spin` takes a time.
 - A range has exactly two dots. `1ms...5s` and `1ms.1500us` are refused, and not read as fractions.
 - The clock runs for 1,000 years, so that totals are exact. Jobs that wouldn't finish by then, under

@@ -130,23 +130,34 @@ sleeps, which frees its core. When the barrier opens, it joins the back of that 
 gang scheduling nobody sleeps. NOTES.md has the finer rules of both.
 
 ## How long a run takes
-A run's time depends on how many turns there are. An hour of a crowded 64-core machine takes about a
-second, and so does a day of one job alone. Those are simulated hours: independent scheduling can
-stretch four one-minute jobs with a barrier every 10us over 15 hours. Time also grows with the square
-of the number of jobs that wait at once, so 10,000 of them can take 40 seconds.
+A run's time depends on how many turns there are. An hour of a crowded 64-core machine takes about
+three seconds, and a day of one job alone about one. Those are simulated hours: independent scheduling
+can stretch four one-minute jobs with a barrier every 10us over 15 hours. Time also grows with the
+square of the number of jobs that wait at once, so 10,000 of them can take 40 seconds.
 
-If threads sleep, a run also takes longer the more barriers it has, since every sleep is simulated.
-A million sleeps take from 0.04 to 0.4 seconds. These were measured, all but the first on 64 cores:
+While a job has its cores to itself, it's about as quick as if it never slept, and its figures are
+still exact. That holds whatever runs on the other cores, and once the jobs that shared its cores have
+finished. These were measured on 64 cores:
 
-| Jobs | `--spin` | Sleeps | Time |
+| Jobs with cores of their own | Limit | Sleeps | Time |
 |-|-|-:|-:|
-| The sample morning | 100us | 161,000 | 0.02 s |
-| One of 64 threads, with 100,000 barriers and WORK of `100us..1ms` | 10us | 6.3 million | 1.5 s |
-| One of 2 threads, with 10 million barriers and the same WORK | 10us | 10 million | 3.3 s |
+| Eight hours of `a 32 0s 28800000 500us..1ms` | 100us | 634 million | 0.3 s |
+| A working day of 200 shorter ones, of 2 to 32 threads | 100us | 1.2 billion | 0.4 s |
+| `a 64 0s 864000000 90us..100us`, disturbed by `b 64 1s 10 1ms` | 10us | 28 billion | 1 s |
+| `a 2 0s 10000000 100us..1ms`, beside 62 one-thread jobs of three hours | 10us | 10 million | 0.5 s |
+
+While a job shares any of its cores, even with a thread that's asleep, each of its sleeps is
+simulated. So the run takes longer the more barriers it has, and the more jobs are on the cores at
+once. A million such sleeps took from 0.1 to 1.5 seconds in these runs, all but the first on 64 cores:
+
+| Jobs that share cores | Limit | Sleeps | Time |
+|-|-|-:|-:|
+| The sample morning | 100us | 161,000 | 0.03 s |
+| Two of `a 64 0s 100000 100us..1ms` | 10us | 13 million | 2.5 s |
+| Two of `a 2 0s 5000000 100us..1ms` on the same cores, beside 62 one-thread jobs | 10us | 10 million | 15 s |
 | A crowded hour: eight of 8 to 64 threads, each with 600,000 barriers 1ms apart | 100us | 153 million | 18 s |
 
-At that rate, a day of one 64-thread job that sleeps at a barrier every 100us would take hours. A job
-that has its cores to itself, and never waits for longer than its limit, is as quick as with no limit.
+At that rate, a day of two 64-thread jobs that sleep at a barrier every 100us would take hours.
 
 ## What's proved
 **The matrix,** after every change to it (src/matrix.stet and src/row.stet):
@@ -170,11 +181,12 @@ in src/history.stet):
 - Useful, spinning, switching and idle time add up exactly to the machine's number of cores times the
   last job's finish.
 - Each turn that a scheduler records counts in full, as switching or as its own job's running time.
-  Each sleep that it records counts once, for its own job.
+  Each sleep that it records counts once, for its own job. If it records turns as repeating, they and
+  their sleeps count once for each repeat.
 - A job's finish is the end of its last recorded turn. Its useful time is its threads' work, and the
   rest of its running time is spinning.
 
-**Two steps of sleeping,** under independent scheduling (src/team.stet):
+**Two steps of sleeping,** for a job that shares a core under independent scheduling (src/team.stet):
 - A running thread works until it reaches its barrier, and only then spins. It's due to sleep just
   when it has spun for its limit. That it does sleep then is only tested.
 - No thread falls asleep once its barrier is due to open. Finding that time is only tested.
@@ -194,7 +206,8 @@ from one another, so it's only tested that the right figures pass between them a
 **Checked on every run,** so that the command would crash and print no report if one were broken:
 - No core is given two threads at the same moment.
 - No job finishes with its threads having run, in all, for less than their work.
-- Under independent scheduling, no job carries on past a barrier with one of its threads left asleep.
+- Under independent scheduling, no job that shares a core carries on past a barrier with one of its
+  threads left asleep.
 
 **Only tested:**
 - Which row and cores a job gets, who fills a hole, when a turn begins, and when a core pays for a
@@ -208,13 +221,18 @@ from one another, so it's only tested that the right figures pass between them a
 - That no thread spins for longer than its limit or sleeps before it, that a sleeper uses no core, and
   that no core is idle while one of its threads is awake. The model has these rules, and the audit
   checks them by itself, on jobs with up to hundreds of barriers.
+- All of how a job sleeps while it has its cores to itself (src/solo.stet), and that skipping its
+  repeats changes no figure. The model and the audit cover it, with other jobs arriving at any moment.
+  Another test bounds the steps that it takes, on jobs with up to a trillion barriers.
 - That spin limits change nothing under gang scheduling, and that a limit that's never reached changes
   no time. That jobs without limits run no slower than before there were any was only measured.
 - That a range of work is spread evenly over the threads. It's proved only that each thread's work is
   in the range, and that one has the top of it.
-- That a run is refused just if it would outlast the clock.
+- That a run is refused just if it would outlast the clock, and which runs are refused at once.
 - The shares, the mean turnaround and "Jobs done sooner".
-- Writing a rounded time as digits, which of a column's times go the other way, and that `--decimals`
-  changes nothing but the times. One test compares rounded reports with exact ones, word by word.
+- Writing a rounded time as digits, which of a column's times go the other way, that the two useful
+  times print alike, and that `--decimals` changes nothing but the times. One test compares rounded
+  reports with exact ones, word by word.
+- That WORK and `spin=` are read exactly as written, or refused.
 - Reading the options and the jobs, and printing the matrix and the report. One test reads the printed
   times back, and adds them up. Another finds each job's arrival and finish in the pictures.
