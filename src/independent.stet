@@ -6,8 +6,9 @@
 // itself until it finishes or another job arrives on one of them.
 import ./jobs { Job, in_arrival_order }
 import ./ledger { Entry, Stint }
+import ./loads { Loads }
 import ./machine { Machine, Micros, on_the_clock }
-import ./masks { Core, Loads, Mask }
+import ./masks { Core, Mask }
 import ./solo { Place, Solo }
 import ./team { Team, not_due }
 import ./timers { Timers }

@@ -4,7 +4,8 @@
 // therefore bounded by its row's position, which nothing but its own turn ever increases.
 part proofs/matrix
 
-import ./masks { CoreCount, Loads, Mask, are_apart, is_within }
+import ./loads { Loads }
+import ./masks { CoreCount, Mask, are_apart, is_within }
 import ./row { Gang, Row }
 
 pub type Matrix {
