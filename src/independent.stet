@@ -10,7 +10,7 @@ import ./loads { Loads }
 import ./machine { Machine, Micros, on_the_clock }
 import ./masks { Core, Mask }
 import ./queues { Queues }
-import ./solo { Place, Solo }
+import ./solo { RoundStart, Solo }
 import ./team { Team, not_due }
 import ./timers { Timers }
 
@@ -99,8 +99,8 @@ fn Scheduler.begin_solos(edit self, jobs: [Job], now: Micros, record: fn(Entry))
     if @queues.is_switching(cores & ~woken, now) { continue }
 
     masks.each_core(cores & ~woken, core => record(:stint(@queues.stint(core, now))))
-    place = Place { time: now, woken, barriers_left: @team(job).barriers_left }
-    solo = Solo.new(job, jobs[job], cores, @machine.switch, place)
+    start = RoundStart { time: now, woken, barriers_left: @team(job).barriers_left }
+    solo = Solo.new(job, jobs[job], cores, @machine.switch, start)
     @earliest_event = min(@earliest_event, solo.finish)
     @solos.push(solo)
     @solo_cores |= cores
@@ -113,11 +113,11 @@ fn Scheduler.begin_solos(edit self, jobs: [Job], now: Micros, record: fn(Entry))
 // the events that it has had since. A barrier that opens just now is one of those, or else the
 // threads would seem not to have run yet, and a tick would pass them by.
 fn Scheduler.interrupt(edit self, solo: Solo, jobs: [Job], now: Micros, record: fn(Entry)) {
-  place = solo.run_until(now - 1, record)
-  @teams[solo.job] = Team.new(Job { ..jobs[solo.job], barriers: place.barriers_left }, solo.cores)
+  start = solo.run_until(now - 1, record)
+  @teams[solo.job] = Team.new(Job { ..jobs[solo.job], barriers: start.barriers_left }, solo.cores)
   @queues.join(solo.job, solo.cores)
   masks.each_core(solo.cores, core => {
-    @start_next(core, place.time, if masks.has(place.woken, core) { @machine.switch } else { 0 })
+    @start_next(core, start.time, if masks.has(start.woken, core) { @machine.switch } else { 0 })
   })
 
   @solo_cores &= ~solo.cores

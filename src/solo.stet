@@ -20,27 +20,27 @@ pub type Solo {
   threads: List<Thread>,
   spin_limit: Micros,
   switch: Micros,
-  pub readonly place: Place,
+  pub readonly start: RoundStart,
 
   // When the job will finish if it's left alone, or `not_due` if that's past the end of the clock.
   pub readonly finish: Int = not_due,
 }
 
-// The start of a round, when no thread has done any of its work.
-pub data Place { time: Micros, woken: Mask, barriers_left: Int }
+// A point in a job's run, at which no thread has done any of its work for the next barrier.
+pub data RoundStart { time: Micros, woken: Mask, barriers_left: Int }
 
-pub fn Solo.new(number: Size, job: Job, cores: Mask, switch: Micros, place: Place) -> Solo {
+pub fn Solo.new(number: Size, job: Job, cores: Mask, switch: Micros, start: RoundStart) -> Solo {
   spin_limit = job.spin_limit else panic("a job without a limit never sleeps")
   var threads = List<Thread>()
   masks.each_core(cores, core => threads.push(Thread { core, work: job.work(threads.size) }))
-  var solo = Solo { job: number, cores, threads, spin_limit, switch, place }
+  var solo = Solo { job: number, cores, threads, spin_limit, switch, start }
   end = solo.walk(end_of_time, (_, _, _) => {})
   if end.barriers_left == 0 { solo.finish = end.time }
   solo
 }
 
 // Records each round that's over by this time, and returns the start of the next.
-pub fn Solo.run_until(self, until: Micros, record: fn(Entry)) -> Place {
+pub fn Solo.run_until(self, until: Micros, record: fn(Entry)) -> RoundStart {
   @walk(until, (from, rounds, laps) => {
     if laps == 1 {
       @each_stint(from, rounds, stint => record(:stint(stint)))
@@ -54,30 +54,30 @@ pub fn Solo.run_until(self, until: Micros, record: fn(Entry)) -> Place {
 }
 
 // Passes those rounds to `visit`, a few at a time, with when they begin and how often they're run.
-fn Solo.walk(self, until: Micros, visit: fn(Micros, [Round], Int)) -> Place {
-  var place = @place, seen = List<Round>()
-  while place.barriers_left > 0 {
-    if seen.find_where(round => round.woken == place.woken) is some(at) {
+fn Solo.walk(self, until: Micros, visit: fn(Micros, [Round], Int)) -> RoundStart {
+  var next = @start, seen = List<Round>()
+  while next.barriers_left > 0 {
+    if seen.find_where(round => round.woken == next.woken) is some(at) {
       lap = seen[at..]
       period = lap.sum(round => round.length)
-      laps = min(place.barriers_left / lap.size, (until - place.time) / period)
-      if laps > 0 { visit(place.time, lap, laps) }
-      place.time += laps * period
-      place.barriers_left -= laps * lap.size
+      laps = min(next.barriers_left / lap.size, (until - next.time) / period)
+      if laps > 0 { visit(next.time, lap, laps) }
+      next.time += laps * period
+      next.barriers_left -= laps * lap.size
       seen.clear()
       continue
     }
 
-    round = @round(place.woken)
-    if place.time + round.length > until { break }
-    visit(place.time, [round], 1)
+    round = @round(next.woken)
+    if next.time + round.length > until { break }
+    visit(next.time, [round], 1)
     seen.push(round)
-    place.time += round.length
-    place.woken = round.sleepers
-    place.barriers_left -= 1
+    next.time += round.length
+    next.woken = round.sleepers
+    next.barriers_left -= 1
   }
 
-  place
+  next
 }
 
 fn Solo.round(self, woken: Mask) -> Round {

@@ -7,7 +7,7 @@ fn pair(barriers: Int, fastest: Micros, spin_limit: Micros) -> Job {
 
 // Both threads begin with a switch, at time 0.
 fn solo_of(job: Job, switch: Micros) -> Solo {
-  Solo.new(0, job, 0b110, switch, Place { time: 0, woken: 0b110, barriers_left: job.barriers })
+  Solo.new(0, job, 0b110, switch, RoundStart { time: 0, woken: 0b110, barriers_left: job.barriers })
 }
 
 // Returns the job's finish, spinning, switching and sleeps, by the ledger.
@@ -39,10 +39,11 @@ test "nobody sleeps at a barrier that opens just as the limit is reached" {
 
 test "a solo stops at the last barrier that has opened by then" {
   solo = solo_of(pair(1000, 2, 3), 20)
-  expect solo.run_until(29, _ => {}) == solo.place
+  expect solo.run_until(29, _ => {}) == solo.start
   expect solo.run_until(each(5230, 5251), _ => {})
-    == Place { time: 5230, woken: 0b010, barriers_left: 799 }
-  expect solo.run_until(5252, _ => {}) == Place { time: 5252, woken: 0b100, barriers_left: 798 }
+    == RoundStart { time: 5230, woken: 0b010, barriers_left: 799 }
+  expect solo.run_until(5252, _ => {})
+    == RoundStart { time: 5252, woken: 0b100, barriers_left: 798 }
 }
 
 test "a finish can be at the end of the clock, and no later" {
