@@ -11,16 +11,19 @@ import ./machine { Machine, Micros, on_the_clock }
 import ./masks { Core, Mask }
 import ./queues { Queues }
 import ./solo { RoundStart, Solo }
+import ./solos { Solos }
 import ./team { Team, not_due }
 import ./timers { Timers }
 
+// From its arrival to its finish, a job is either a team or a solo, and all its threads count in
+// `loads`. A team's threads are in `queues` unless they're asleep, and it has as running just those
+// that are on their cores. A solo's threads aren't in `queues`, and no other job has its cores.
 type Scheduler {
   machine: Machine,
-  queues: Queues,
-  teams: List<Team?>,  // by job, from when it arrives until it finishes, unless it's a solo
-  solos: List<Solo> = [],
   loads: Loads,
-  solo_cores: Mask = 0,  // these have no thread in `queues`
+  queues: Queues,
+  teams: List<Team?>,  // by job
+  solos: Solos,
 
   // Cores of the jobs that begin a round at this moment, and are likely to sleep.
   sleepy: Mask = 0,
@@ -35,13 +38,14 @@ type Scheduler {
 pub fn simulate(machine: Machine, jobs: [Job], record: fn(Entry)) {
   var scheduler = Scheduler {
     machine,
+    loads: Loads.new(),
     queues: Queues.new(machine.cores),
     teams: List.filled_by(jobs.size, _ => none),
-    loads: Loads.new(),
+    solos: Solos.new(),
   }
 
   var timers = Timers.new(machine), arrivals = Deque.of(in_arrival_order(jobs))
-  while scheduler.queues.busy | scheduler.solo_cores != 0 or not arrivals.is_empty() {
+  while scheduler.queues.busy | scheduler.solos.cores != 0 or not arrivals.is_empty() {
     next_arrival = if arrivals.first() is some(job) { Int(jobs[job].arrival) } else { not_due }
 
     // A tick changes nothing on a core that has only one thread awake.
@@ -70,18 +74,14 @@ pub fn simulate(machine: Machine, jobs: [Job], record: fn(Entry)) {
 }
 
 fn Scheduler.idle_cores(self) -> Mask {
-  masks.first(@machine.cores) & ~(@queues.busy | @solo_cores)
+  masks.first(@machine.cores) & ~(@queues.busy | @solos.cores)
 }
 
 fn Scheduler.admit(edit self, number: Size, jobs: [Job], record: fn(Entry)) {
   job = jobs[number]
   cores = @loads.occupy(masks.first(@machine.cores), job.threads)
-  while @solos.find_where(solo => not masks.are_apart(solo.cores, cores)) is some(at) {
-    @interrupt(@solos.swap_remove(at), jobs, job.arrival, record)
-  }
-
-  @teams[number] = Team.new(job, cores)
-  @queues.join(number, cores)
+  while @solos.take_on(cores) is some(solo) { @interrupt(solo, jobs, job.arrival, record) }
+  @add_team(number, Team.new(job, cores))
   if job.slowest - job.work(0) > (job.spin_limit else not_due) { @sleepy |= cores }
 }
 
@@ -102,10 +102,8 @@ fn Scheduler.begin_solos(edit self, jobs: [Job], now: Micros, record: fn(Entry))
     start = RoundStart { time: now, woken, barriers_left: @team(job).barriers_left }
     solo = Solo.new(job, jobs[job], cores, @machine.switch, start)
     @earliest_event = min(@earliest_event, solo.finish)
-    @solos.push(solo)
-    @solo_cores |= cores
-    @queues.leave(cores, running: cores)
-    @teams[job] = none
+    @remove_team(job)
+    @solos.add(solo)
   }
 }
 
@@ -114,14 +112,24 @@ fn Scheduler.begin_solos(edit self, jobs: [Job], now: Micros, record: fn(Entry))
 // threads would seem not to have run yet, and a tick would pass them by.
 fn Scheduler.interrupt(edit self, solo: Solo, jobs: [Job], now: Micros, record: fn(Entry)) {
   start = solo.run_until(now - 1, record)
-  @teams[solo.job] = Team.new(Job { ..jobs[solo.job], barriers: start.barriers_left }, solo.cores)
-  @queues.join(solo.job, solo.cores)
+  @add_team(solo.job, Team.new(Job { ..jobs[solo.job], barriers: start.barriers_left }, solo.cores))
   masks.each_core(solo.cores, core => {
     @start_next(core, start.time, if masks.has(start.woken, core) { @machine.switch } else { 0 })
   })
 
-  @solo_cores &= ~solo.cores
   while @earliest_event <= now { @handle_events(@earliest_event, record) }
+}
+
+// The team's threads all wait for their cores at first.
+fn Scheduler.add_team(edit self, job: Size, take team: Team) {
+  @queues.join(job, team.cores)
+  @teams[job] = team
+}
+
+fn Scheduler.remove_team(edit self, job: Size) {
+  team = @team(job)
+  @queues.leave(team.cores & ~team.asleep, running: team.running)
+  @teams[job] = none
 }
 
 fn Scheduler.team(self, job: Size) -> read Team {
@@ -157,7 +165,7 @@ inline fn Scheduler.start_next(edit self, core: Core, now: Micros, switch: Micro
 // moment, so the order of the jobs only matters to the threads that join a queue.
 fn Scheduler.handle_events(edit self, now: Micros, record: fn(Entry)) {
   @earliest_event = not_due
-  if @solo_cores != 0 { @finish_solos(now, record) }
+  if @solos.cores != 0 { @finish_solos(now, record) }
   var unseen = @queues.busy, woken = List<(Size, Mask)>()
   while unseen != 0 {
     job = @queues.job_on(unseen.trailing_zeros())
@@ -172,8 +180,7 @@ fn Scheduler.handle_events(edit self, now: Micros, record: fn(Entry)) {
     if team.finish_time() <= now {
       masks.each_core(team.running, core => record(:stint(@queues.stint(core, now))))
       @loads.vacate(team.cores)
-      @queues.leave(team.cores & ~team.asleep, running: team.running)
-      @teams[job] = none
+      @remove_team(job)
       continue
     }
 
@@ -196,12 +203,10 @@ fn Scheduler.handle_events(edit self, now: Micros, record: fn(Entry)) {
 }
 
 fn Scheduler.finish_solos(edit self, now: Micros, record: fn(Entry)) {
-  while @solos.find_where(solo => solo.finish <= now) is some(at) {
-    solo = @solos.swap_remove(at)
+  while @solos.take_finished(now) is some(solo) {
     _ = solo.run_until(now, record)
-    @solo_cores &= ~solo.cores
     @loads.vacate(solo.cores)
   }
 
-  for solo in @solos { @earliest_event = min(@earliest_event, solo.finish) }
+  @earliest_event = min(@earliest_event, @solos.earliest_finish())
 }
