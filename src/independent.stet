@@ -90,7 +90,7 @@ fn Scheduler.begin_solos(edit self, jobs: [Job], now: Micros, record: fn(Entry))
   var unseen = replace(edit @sleepy, 0) & ~@loads.crowded
   while unseen != 0 {
     job = @queues.job_on(unseen.trailing_zeros())
-    cores = @team(job).cores
+    Team { cores, barriers_left, .. } = team_of(@teams, job)
     unseen &= ~cores
     if not masks.are_apart(cores, @loads.crowded) { continue }
 
@@ -99,9 +99,9 @@ fn Scheduler.begin_solos(edit self, jobs: [Job], now: Micros, record: fn(Entry))
     if @queues.is_switching(cores & ~woken, now) { continue }
 
     masks.each_core(cores & ~woken, core => record(:stint(@queues.stint(core, now))))
-    start = RoundStart { time: now, woken, barriers_left: @team(job).barriers_left }
+    start = RoundStart { time: now, woken, barriers_left }
     solo = Solo.new(job, jobs[job], cores, @machine.switch, start)
-    @earliest_event = min(@earliest_event, solo.finish)
+    @plan_event(solo.finish)
     @remove_team(job)
     @solos.add(solo)
   }
@@ -127,24 +127,29 @@ fn Scheduler.add_team(edit self, job: Size, take team: Team) {
 }
 
 fn Scheduler.remove_team(edit self, job: Size) {
-  team = @team(job)
+  team = team_of(@teams, job)
   @queues.leave(team.cores & ~team.asleep, running: team.running)
   @teams[job] = none
 }
 
-fn Scheduler.team(self, job: Size) -> read Team {
-  @teams[job] else panic("a busy core's job hasn't finished")
+// Returns the team of a job that has a thread on a core.
+inline fn team_of(teams: [Team?], job: Size) -> edit Team {
+  teams[job] else panic("a core is running a job that has finished, or is a solo")
+}
+
+inline fn Scheduler.plan_event(edit self, time: Int) {
+  @earliest_event = min(@earliest_event, time)
 }
 
 // Sends the core's thread to the back of its queue, unless it has had no time to run yet.
 fn Scheduler.end_turn(edit self, core: Core, now: Micros, record: fn(Entry)) {
   if not @queues.has_run(core, now) { return }
   record(:stint(@queues.stint(core, now)))
-  edit team = @teams[@queues.job_on(core)] else panic("a busy core's job hasn't finished")
+  edit team = team_of(edit @teams, @queues.job_on(core))
   team.stop(core, now)
 
   // Its partners may now have to wait for long enough to sleep.
-  @earliest_event = min(@earliest_event, team.earliest_sleep)
+  @plan_event(team.earliest_sleep)
   @queues.send_back(core)
   @start_next(core, now, @machine.switch)
 }
@@ -155,7 +160,7 @@ inline fn Scheduler.start_next(edit self, core: Core, now: Micros, switch: Micro
     edit team = @teams[job] else continue  // The job finished while this thread was waiting.
     @queues.start(core, job, now, now + switch)
     team.start(core, now, now + switch)
-    @earliest_event = min(@earliest_event, team.earliest_event())
+    @plan_event(team.earliest_event())
     return
   }
 }
@@ -169,32 +174,44 @@ fn Scheduler.handle_events(edit self, now: Micros, record: fn(Entry)) {
   var unseen = @queues.busy, woken = List<(Size, Mask)>()
   while unseen != 0 {
     job = @queues.job_on(unseen.trailing_zeros())
-    edit team = @teams[job] else panic("a busy core's job hasn't finished")
+    edit team = team_of(edit @teams, job)
     unseen &= ~team.running
     due = team.earliest_event()
     if due > now {
-      @earliest_event = min(@earliest_event, due)
-      continue
+      @plan_event(due)
+    } else if team.finish_time() <= now {
+      @finish_team(job, now, record)
+    } else {
+      wakers = team.wake(now)
+      if wakers != 0 { woken.push((job, wakers)) }
+      @put_to_sleep(job, now, record)
     }
-
-    if team.finish_time() <= now {
-      masks.each_core(team.running, core => record(:stint(@queues.stint(core, now))))
-      @loads.vacate(team.cores)
-      @remove_team(job)
-      continue
-    }
-
-    wakers = team.wake(now)
-    if wakers != 0 { woken.push((job, wakers)) }
-    sleepers = team.fall_asleep(now)
-    masks.each_core(sleepers, core => {
-      record(:stint(Stint { ..@queues.stint(core, now), ends_in_sleep: true }))
-    })
-
-    @queues.leave(sleepers, running: sleepers)
-    @earliest_event = min(@earliest_event, team.earliest_event())
   }
 
+  @rejoin(edit woken)
+}
+
+fn Scheduler.finish_team(edit self, job: Size, now: Micros, record: fn(Entry)) {
+  team = team_of(@teams, job)
+  masks.each_core(team.running, core => record(:stint(@queues.stint(core, now))))
+  @loads.vacate(team.cores)
+  @remove_team(job)
+}
+
+// Frees the cores of the job's threads that have just spun for their limit.
+fn Scheduler.put_to_sleep(edit self, job: Size, now: Micros, record: fn(Entry)) {
+  edit team = team_of(edit @teams, job)
+  sleepers = team.fall_asleep(now)
+  masks.each_core(sleepers, core => {
+    record(:stint(Stint { ..@queues.stint(core, now), ends_in_sleep: true }))
+  })
+
+  @queues.leave(sleepers, running: sleepers)
+  @plan_event(team.earliest_event())
+}
+
+// Puts the threads that have just woken back in their queues, in the order of their jobs' lines.
+fn Scheduler.rejoin(edit self, edit woken: [(Size, Mask)]) {
   woken.sort()
   for (job, cores) in woken {
     @queues.join(job, cores)
@@ -208,5 +225,5 @@ fn Scheduler.finish_solos(edit self, now: Micros, record: fn(Entry)) {
     @loads.vacate(solo.cores)
   }
 
-  @earliest_event = min(@earliest_event, @solos.earliest_finish())
+  @plan_event(@solos.earliest_finish())
 }
