@@ -81,8 +81,9 @@ fn Scheduler.admit(edit self, number: Size, jobs: [Job], record: fn(Entry)) {
   job = jobs[number]
   cores = @loads.occupy(masks.first(@machine.cores), job.threads)
   while @solos.take_on(cores) is some(solo) { @interrupt(solo, jobs, job.arrival, record) }
-  @add_team(number, Team.new(job, cores))
-  if job.slowest - job.work(0) > (job.spin_limit else not_due) { @sleepy |= cores }
+  team = Team.new(job, cores, job.barriers)
+  if team.sleeps_even_in_step() { @sleepy |= cores }
+  @add_team(number, team)
 }
 
 // Makes a solo of each sleepy job that has its cores to itself. Its threads have all been started.
@@ -112,7 +113,7 @@ fn Scheduler.begin_solos(edit self, jobs: [Job], now: Micros, record: fn(Entry))
 // threads would seem not to have run yet, and a tick would pass them by.
 fn Scheduler.interrupt(edit self, solo: Solo, jobs: [Job], now: Micros, record: fn(Entry)) {
   start = solo.run_until(now - 1, record)
-  @add_team(solo.job, Team.new(Job { ..jobs[solo.job], barriers: start.barriers_left }, solo.cores))
+  @add_team(solo.job, Team.new(jobs[solo.job], solo.cores, start.barriers_left))
   masks.each_core(solo.cores, core => {
     @start_next(core, start.time, if masks.has(start.woken, core) { @machine.switch } else { 0 })
   })

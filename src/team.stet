@@ -54,16 +54,16 @@ pub type Team {
   pub readonly earliest_sleep: Int = not_due,
 }
 
-// No thread is running at first.
-pub fn Team.new(job: Job, cores: Mask) -> Team {
-  require cores.count_ones() == job.threads
+// The job is at the start of a round, with this many barriers to go, and no thread running.
+pub fn Team.new(job: Job, cores: Mask, barriers_left: Int) -> Team {
+  require cores.count_ones() == job.threads, 1 <= barriers_left <= job.barriers
 
   Team {
     cores,
     threads: List.filled_by(job.threads, at => Thread { work: job.work(at), left: job.work(at) }),
     slowest: job.slowest,
     spin_limit: job.spin_limit,
-    barriers_left: job.barriers,
+    barriers_left,
     holding_up: cores,
   }
 }
@@ -131,12 +131,18 @@ pub inline fn Team.earliest_event(self) -> Int {
 }
 
 // Says whether the threads will all leave the next barrier together, and then never wait for each
-// other long enough to sleep. The first thread is the fastest.
+// other long enough to sleep.
 fn Team.keeps_in_step(self) -> Bool {
   @running == @cores
     and @opens_at <= @earliest_sleep
-    and @slowest - @threads[0].work <= (@spin_limit else not_due)
+    and not @sleeps_even_in_step()
     and @threads.all(thread => thread.since <= @opens_at)
+}
+
+// Says whether the fastest thread, which is the first, waits long enough to sleep even if they all
+// set off together.
+pub inline fn Team.sleeps_even_in_step(self) -> Bool {
+  @spin_limit is some(limit) and @slowest - @threads[0].work > limit
 }
 
 // Returns when the job will finish if no thread starts, stops or sleeps first, or else `not_due`.

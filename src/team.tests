@@ -1,7 +1,7 @@
 // Before each barrier, the thread on core 1 computes for 2, and the one on core 5 for 10.
 fn pair(barriers: Int, spin_limit: Micros? = none) -> Team {
   job = Job { name: "pair", threads: 2, arrival: 0, barriers, fastest: 2, slowest: 10, spin_limit }
-  Team.new(job, 0b100010)
+  Team.new(job, 0b100010, barriers)
 }
 
 test "a team that runs together goes at the pace of its slowest thread" {
@@ -82,6 +82,11 @@ test "nobody sleeps at a barrier that opens just as the limit is reached" {
   var team = running_pair(1_000_000_000_000, 8)
   expect team.earliest_event() == 10_000_000_000_000
   expect team.fall_asleep(10) == 0
+}
+
+test "a team sleeps even in step just if its fastest thread waits for longer than the limit" {
+  expect pair(1, each(0, 7)).sleeps_even_in_step()
+  expect not pair(1, 8).sleeps_even_in_step() and not pair(1).sleeps_even_in_step()
 }
 
 test "stopping a thread can send its partner to sleep" {
