@@ -155,7 +155,8 @@ fn Scheduler.end_turn(edit self, core: Core, now: Micros, record: fn(Entry)) {
   @start_next(core, now, @machine.switch)
 }
 
-// This runs at every tick, so it's inlined, as are `Team.start`, `Team.stop` and `Ledger.book`.
+// This runs at every tick, so it's inlined, as are `Team.start`, `Team.stop`, `Ledger.book` and the
+// steps of `handle_events` that run at every sleep.
 inline fn Scheduler.start_next(edit self, core: Core, now: Micros, switch: Micros) {
   while @queues.next_waiting(core) is some(job) {
     edit team = @teams[job] else continue  // The job finished while this thread was waiting.
@@ -200,7 +201,7 @@ fn Scheduler.finish_team(edit self, job: Size, now: Micros, record: fn(Entry)) {
 }
 
 // Frees the cores of the job's threads that have just spun for their limit.
-fn Scheduler.put_to_sleep(edit self, job: Size, now: Micros, record: fn(Entry)) {
+inline fn Scheduler.put_to_sleep(edit self, job: Size, now: Micros, record: fn(Entry)) {
   edit team = team_of(edit @teams, job)
   sleepers = team.fall_asleep(now)
   masks.each_core(sleepers, core => {
@@ -212,7 +213,7 @@ fn Scheduler.put_to_sleep(edit self, job: Size, now: Micros, record: fn(Entry)) 
 }
 
 // Puts the threads that have just woken back in their queues, in the order of their jobs' lines.
-fn Scheduler.rejoin(edit self, edit woken: [(Size, Mask)]) {
+inline fn Scheduler.rejoin(edit self, edit woken: [(Size, Mask)]) {
   woken.sort()
   for (job, cores) in woken {
     @queues.join(job, cores)
