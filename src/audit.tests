@@ -1,36 +1,10 @@
 // Checks a scheduler's stints against the rules, without asking how it chose them. It steps by
 // barriers and not by microseconds, so it can follow runs that are far too long for the models.
-import random
 import ./jobs { Job }
 import ./ledger { Ledger, Outcome, Stint }
 import ./machine { Machine }
-import ./model { World, work }
-
-const year = 365 * 24 * 3600 * 1_000_000
-
-// Jobs with thousands of barriers, over hundreds of turns. A turn lasts from milliseconds to hours,
-// and the first job may not arrive for centuries. Even if every barrier took two whole rotations,
-// the run would last under 120 years, so it ends before the clock does.
-pub fn full_size_world(edit rng: random.Rng) -> World {
-  cores = rng.between(1, 64)
-  unit = [1, 1, 1000, 1_000_000][rng.below(4)]
-  quantum = rng.between(5000 * unit, 50_000 * unit)
-  opening = [0, 800 * year][rng.below(2)]
-  var jobs = List<Job>()
-  for _ in 0..rng.between(2, 12) {
-    slowest = rng.between(100 * unit, 2000 * unit)
-    jobs.push(Job {
-      name: "job",
-      threads: rng.between(1, cores),
-      arrival: opening + rng.below(50 * quantum),
-      barriers: rng.between(500, 3000),
-      fastest: if rng.below(3) == 0 { slowest } else { rng.between(1, slowest) },
-      slowest,
-    })
-  }
-
-  World { machine: Machine { cores, quantum, switch: rng.below(quantum / 10) }, jobs }
-}
+import ./model { work }
+import ./worlds { World }
 
 // Returns what the ledger makes of the stints, having checked each of its numbers too.
 pub fn audited(world: World, stints: [Stint]) -> ignorable Outcome {

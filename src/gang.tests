@@ -1,9 +1,10 @@
 import random
-import ./audit { audited, full_size_world }
+import ./audit { audited }
 import ./ledger { Ledger, Outcome }
 import ./machine { OutOfTime, end_of_time }
-import ./model {
-  Model, World, crowded_world, long_world, random_world, season_world, with_spin_limits,
+import ./model { Model }
+import ./worlds {
+  World, crowded_world, full_size_world, long_world, random_world, season_world, with_spin_limits,
 }
 
 fn job(threads: Int, arrival: Int, length: Int) -> Job {

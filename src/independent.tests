@@ -1,10 +1,11 @@
 import random
-import ./audit { audit_sleeping, audited, full_size_world }
+import ./audit { audit_sleeping, audited }
 import ./ledger { Ledger, Outcome }
 import ./machine { OutOfTime, end_of_time }
-import ./model {
-  Model, World, crowded_world, long_world, quiet_world, random_world, season_world,
-  with_spin_limits, work,
+import ./model { Model, work }
+import ./worlds {
+  World, crowded_world, full_size_world, long_world, quiet_world, random_world, season_world,
+  with_spin_limits,
 }
 
 fn outcome_of(machine: Machine, jobs: [Job]) -> Outcome {

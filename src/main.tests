@@ -1,8 +1,9 @@
 // These tests run the real main on a simulated machine.
 import random
 import server/scenarios { CommandResult, run_command }
-import ./audit { full_size_world }
-import ./model { World, random_world, with_spin_limits }
+import ./worlds {
+  World, brimming_world, full_size_world, postponed, random_world, with_spin_limits,
+}
 
 // Both need the whole of a two-core machine.
 const two_jobs = "# A comment\npitching 2 0s 4 2ms..4ms\n\nfielding 2 0s 10 1ms\n"
@@ -692,13 +693,6 @@ fn expect_column_rounded(exact: Str, rounded: Str, column: Int, decimals: Decima
   expect moved * unit == (nearest[..4].sum() - nearest[4]).abs()
 }
 
-fn postponed(world: World, delay: Int) -> World {
-  World {
-    ..world,
-    jobs: world.jobs.map(job => Job { ..job, arrival: min(job.arrival + delay, end_of_time) }),
-  }
-}
-
 test "a run is refused just if it would outlast the clock" (seed: u32) with scenarios {
   var rng = random.new(seed)
   expect_refused_just_past_the_clock(random_world(edit rng))
@@ -735,26 +729,6 @@ test "jobs that plainly outlast the clock are refused at once, with no pictures"
       expect run_command("", input: "{input}c 0 0s 1 1ms\n").stderr.contains("THREADS must be")
     }
   })
-}
-
-// Jobs that need all the time that the cores have, and of which one needs the clock's last moment.
-// A turn is a century, so that they're quick to simulate.
-fn brimming_world(edit rng: random.Rng) -> World {
-  cores = rng.between(1, 64)
-  var jobs = List<Job>(), left = cores * end_of_time
-  while left > 0 {
-    threads = rng.between(1, min(cores, left))
-    most = min(left / threads, end_of_time)
-    barriers = rng.between(1, min(most, 1000))
-    slowest = rng.between(max(most / barriers / 2, 1), most / barriers)
-    fastest = rng.between(1, slowest)
-    jobs.push(Job { name: "job", threads, arrival: 0, barriers, fastest, slowest })
-    left -= threads * barriers * slowest
-  }
-
-  edit late = jobs[rng.below(jobs.size)]
-  late.arrival = end_of_time - late.barriers * late.slowest
-  World { machine: Machine { cores, quantum: end_of_time / 10, switch: 0 }, jobs }
 }
 
 test "a run is refused before it begins just if a job, or all together, need more than the clock" (

@@ -1,132 +1,8 @@
 // A slow and obvious machine, for the schedulers to be compared with. It steps one microsecond at a
 // time, uses no masks, and counts each of the four kinds of time by itself.
-import random
 import ./jobs { Job }
 import ./ledger { Outcome }
-import ./machine { Machine }
-
-pub data World { machine: Machine, jobs: List<Job> }
-
-// The times are tiny, so that arrivals, barriers and the ends of turns often coincide.
-pub fn random_world(edit rng: random.Rng) -> World {
-  cores = if rng.below(16) == 0 { 64 } else { rng.between(1, 8) }
-  quantum = rng.between(1, 20)
-  machine = Machine { cores, quantum, switch: rng.below(min(quantum, 5)) }
-  last_arrival = [0, 30, 300][rng.below(3)]
-  var jobs = List<Job>()
-  for _ in 0..rng.between(1, if cores == 64 { 4 } else { 10 }) {
-    widest = if rng.below(2) == 0 { cores } else { (cores + 1) / 2 }
-    slowest = rng.between(1, if rng.below(4) == 0 { 25 } else { 4 })
-    jobs.push(Job {
-      name: "job",
-      threads: rng.between(1, widest),
-      arrival: rng.between(0, last_arrival),
-      barriers: rng.between(1, 10),
-      fastest: rng.between(1, slowest),
-      slowest,
-    })
-  }
-
-  World { machine, jobs }
-}
-
-// A few jobs that each pass hundreds of barriers, in many turns that hold many of them.
-pub fn long_world(edit rng: random.Rng) -> World {
-  cores = rng.between(2, 12)
-  machine = Machine { cores, quantum: rng.between(20, 80), switch: rng.below(12) }
-  var jobs = List<Job>()
-  for _ in 0..rng.between(2, 5) {
-    slowest = rng.between(1, 5)
-    jobs.push(Job {
-      name: "job",
-      threads: rng.between(1, cores),
-      arrival: rng.between(0, 500),
-      barriers: rng.between(100, 400),
-      fastest: rng.between(1, slowest),
-      slowest,
-    })
-  }
-
-  World { machine, jobs }
-}
-
-// Dozens of jobs at once, on a machine of any size. Wide ones make many rows, and narrow ones fill
-// their holes and let them merge.
-pub fn crowded_world(edit rng: random.Rng) -> World {
-  cores = if rng.below(4) == 0 { 64 } else { rng.between(2, 64) }
-  machine = Machine { cores, quantum: rng.between(3, 8), switch: rng.below(3) }
-  var jobs = List<Job>()
-  for _ in 0..rng.between(50, 90) {
-    widest = cores.ceil_div([1, 1, 2, 3][rng.below(4)])
-    slowest = rng.between(1, 4)
-    jobs.push(Job {
-      name: "job",
-      threads: rng.between(1, widest),
-      arrival: rng.between(0, 100),
-      barriers: rng.between(1, 12),
-      fastest: rng.between(1, slowest),
-      slowest,
-    })
-  }
-
-  World { machine, jobs }
-}
-
-// Jobs that sleep, and mostly have their cores to themselves. Brief ones arrive at any point of
-// their rounds, and a switch can be longer than a round's work.
-pub fn quiet_world(edit rng: random.Rng) -> World {
-  cores = rng.between(2, [4, 12, 64][rng.below(3)])
-  quantum = rng.between(1, 20)
-  machine = Machine { cores, quantum, switch: rng.below(quantum) }
-  var jobs = List<Job>()
-  for at in 0..rng.between(1, 10) {
-    is_long = at == 0 or rng.below(8) == 0
-    slowest = rng.between(1, 16)
-    jobs.push(Job {
-      name: "job",
-      threads: rng.between(1, cores),
-      arrival: if at == 0 { 0 } else { rng.below(600) },
-      barriers: rng.between(1, if is_long { 100 } else { 2 }),
-      fastest: rng.between(1, slowest),
-      slowest,
-      spin_limit: rng.below(slowest),
-    })
-  }
-
-  World { machine, jobs }
-}
-
-// The sample in season.jobs with the default options, cut to a fiftieth of its length.
-pub fn season_world() -> World {
-  jobs = [
-    (16, 0, 80, 1800, 2000),
-    (10, 0, 240, 900, 1000),
-    (6, 0, 60, 2000, 2000),
-    (8, 40_000, 40, 4000, 5000),
-    (4, 100_000, 400, 500, 500),
-    (1, 100_000, 1, 240_000, 240_000),
-  ].map(((threads, arrival, barriers, fastest, slowest)) => {
-    Job { name: "job", threads, arrival, barriers, fastest, slowest }
-  })
-
-  World { machine: Machine { cores: 16, quantum: 10_000, switch: 100 }, jobs }
-}
-
-// Gives most of the jobs a spin limit. Some are just what the fastest thread waits for the slowest,
-// or a microsecond less, and some take several turns to reach.
-pub fn with_spin_limits(take world: World, edit rng: random.Rng) -> World {
-  for edit job in world.jobs {
-    job.spin_limit = match rng.below(6) {
-      0 => none
-      1 => 0
-      2 => max(job.slowest - job.fastest - rng.below(2), 0)
-      3 => rng.below(3 * world.machine.quantum)
-      else => rng.below(2 * job.slowest)
-    }
-  }
-
-  world
-}
+import ./worlds { World }
 
 // `cores` has each thread's core, `done` what it has computed since the last barrier, and `spun`
 // how long it has spun since then. `asleep` has the sleepers' cores.
