@@ -1,14 +1,16 @@
 import random
 import ./audit { audited }
-import ./ledger { Ledger, Outcome }
 import ./machine { OutOfTime, end_of_time }
+import ./main { gang_outcome_of }
 import ./model { Model }
 import ./worlds {
-  World, crowded_world, full_size_world, long_world, random_world, season_world, with_spin_limits,
+  World, crowded_world, even_job, full_size_world, long_world, random_world, season_world,
+  with_spin_limits,
 }
 
-fn job(threads: Int, arrival: Int, length: Int) -> Job {
-  Job { name: "job", threads, arrival, barriers: 1, fastest: 1, slowest: length }
+// A job with one barrier, whose fastest thread has next to nothing to do.
+fn uneven(threads: Int, arrival: Int, slowest: Int) -> Job {
+  Job { ..even_job(threads, arrival, 1, slowest), fastest: 1 }
 }
 
 // Writes each stint as JOB:FROM-STARTS-UNTIL, on four cores that take 1 of every 10 to switch.
@@ -27,27 +29,28 @@ fn schedule(jobs: [Job]) -> Text {
 }
 
 test "a job that has the machine to itself is switched in once" {
-  expect schedule([job(4, 7, 25)]) == "0:7-8-17 0:17-17-27 0:27-27-33"
+  expect schedule([uneven(4, 7, 25)]) == "0:7-8-17 0:17-17-27 0:27-27-33"
 }
 
 test "rows alternate, and a turn ends early when its jobs have all finished" {
-  expect schedule([job(4, 0, 12), job(4, 0, 12)]) == "0:0-1-10 1:10-11-20 0:20-21-24 1:24-25-28"
+  expect schedule([uneven(4, 0, 12), uneven(4, 0, 12)])
+    == "0:0-1-10 1:10-11-20 0:20-21-24 1:24-25-28"
 }
 
 test "a job that fills a hole carries on without a switch" {
-  expect schedule([job(3, 0, 18), job(1, 0, 25), job(3, 0, 9)])
+  expect schedule([uneven(3, 0, 18), uneven(1, 0, 25), uneven(3, 0, 9)])
     == "0:0-1-10 1:0-1-10 2:10-11-20 1:10-10-20 0:20-21-30 1:20-20-26"
 }
 
 test "a job that arrives during a turn waits for its end, but one on an idle machine doesn't" {
-  expect schedule([job(1, 50, 2), job(2, 0, 12), job(2, 3, 4)])
+  expect schedule([uneven(1, 50, 2), uneven(2, 0, 12), uneven(2, 3, 4)])
     == "1:0-1-10 1:10-10-13 2:10-11-15 0:50-51-53"
 }
 
 test "the clock can be run to its end, but not past it" {
   last = end_of_time - 6
-  expect schedule([job(1, last, 5)]) == "0:{last}-{last + 1}-{end_of_time}"
-  expect schedule([job(1, last, 6)]) fails OutOfTime {}
+  expect schedule([uneven(1, last, 5)]) == "0:{last}-{last + 1}-{end_of_time}"
+  expect schedule([uneven(1, last, 6)]) fails OutOfTime {}
 }
 
 // In the model, a row is a list of jobs.
@@ -116,13 +119,7 @@ fn modeled(world: World) -> Model {
   model
 }
 
-fn outcome_of(world: World) -> Outcome {
-  var ledger = Ledger.new(world.machine.cores, world.jobs.size)
-  simulate(world.machine, world.jobs, (_, _) => {}, stint => ledger.book(stint))
-  ledger.close(world.jobs)
-}
-
-fn expect_as_modeled(world: World) { modeled(world).expect_outcome(outcome_of(world)) }
+fn expect_as_modeled(world: World) { modeled(world).expect_outcome(gang_outcome_of(world)) }
 
 test "it agrees with the model" (seed: u32) {
   var rng = random.new(seed)
@@ -153,7 +150,7 @@ test "at full size, the audit passes, and nobody spins for an absent partner" (s
   // A job spins just as much as it would with the machine to itself, in one endless turn.
   for at, given in world.jobs {
     alone = World { machine: Machine { ..world.machine, quantum: end_of_time }, jobs: [given] }
-    expect outcome.jobs[at].spinning == outcome_of(alone).spinning
+    expect outcome.jobs[at].spinning == gang_outcome_of(alone).spinning
     expect given.fastest < given.slowest or outcome.jobs[at].spinning == 0
   }
 }
@@ -161,7 +158,7 @@ test "at full size, the audit passes, and nobody spins for an absent partner" (s
 test "spin limits change nothing" (seed: u32) {
   var rng = random.new(seed)
   world = random_world(edit rng)
-  expect outcome_of(with_spin_limits(world, edit rng)) == outcome_of(world)
+  expect gang_outcome_of(with_spin_limits(world, edit rng)) == gang_outcome_of(world)
 }
 
 test "a crowded world has a deep matrix" {

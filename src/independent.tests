@@ -1,17 +1,12 @@
 import random
 import ./audit { audit_sleeping, audited }
-import ./ledger { Ledger, Outcome }
+import ./ledger { Outcome }
 import ./machine { OutOfTime, end_of_time }
+import ./main { independent_outcome_of }
 import ./model { Model, work }
 import ./worlds {
-  World, crowded_world, full_size_world, long_world, quiet_world, random_world, season_world,
-  with_spin_limits,
-}
-
-fn outcome_of(machine: Machine, jobs: [Job]) -> Outcome {
-  var ledger = Ledger.new(machine.cores, jobs.size)
-  simulate(machine, jobs, entry => ledger.enter(entry))
-  ledger.close(jobs)
+  World, crowded_world, even_job, full_size_world, long_world, quiet_world, random_world,
+  season_world, with_spin_limits,
 }
 
 // Returns every stint of a run, with each cycle written out in full.
@@ -27,35 +22,35 @@ fn stints_of(machine: Machine, jobs: [Job]) -> List<Stint> {
   stints
 }
 
-fn job(threads: Int, arrival: Int, barriers: Int, length: Int) -> Job {
-  Job { name: "job", threads, arrival, barriers, fastest: length, slowest: length }
-}
-
 // Core 0 ticks at 0, 10 and 20, and core 1 at 5, 15 and 25.
 const two_cores = Machine { cores: 2, quantum: 10, switch: 0 }
+
+fn on_two_cores(jobs: [Job]) -> Outcome {
+  independent_outcome_of(World { machine: two_cores, jobs })
+}
 
 test "a thread spins while its partner is off its core" {
   // The first job passes five barriers by 5, and then loses core 1 until 15. Its other thread
   // computes until 6, spins until 10, and is back at 20.
-  outcome = outcome_of(two_cores, [job(2, 0, 8, 1), job(2, 0, 1, 10)])
+  outcome = on_two_cores([even_job(2, 0, 8, 1), even_job(2, 0, 1, 10)])
   expect outcome.jobs.map(each => each.finish) == [22, 20]
   expect outcome.jobs.map(each => each.spinning) == [8, 0]
 }
 
 test "a job that has its cores to itself takes no more steps for being long" {
-  outcome = outcome_of(two_cores, [job(2, 0, end_of_time, 1)])
+  outcome = on_two_cores([even_job(2, 0, end_of_time, 1)])
   expect outcome.elapsed == end_of_time and outcome.spinning == 0
 }
 
 test "the clock can't be run past its end" {
-  late = job(2, end_of_time - 100, 40, 2)
-  expect outcome_of(two_cores, [late, late]) fails OutOfTime {}
-  expect outcome_of(two_cores, [job(1, 1, end_of_time, 1)]) fails OutOfTime {}
+  late = even_job(2, end_of_time - 100, 40, 2)
+  expect on_two_cores([late, late]) fails OutOfTime {}
+  expect on_two_cores([even_job(1, 1, end_of_time, 1)]) fails OutOfTime {}
 }
 
 // A job of two threads, which sleep as soon as they have to wait.
 fn eager(barriers: Int, fastest: Int, slowest: Int) -> Job {
-  Job { ..job(2, 0, barriers, slowest), fastest, spin_limit: 0 }
+  Job { ..even_job(2, 0, barriers, slowest), fastest, spin_limit: 0 }
 }
 
 // Writes each of one core's stints as JOB:FROM-STARTS-UNTIL, with a z if it ends in sleep. The two
@@ -76,18 +71,18 @@ test "a sleeper pays for a switch on a core that stayed idle, and the last barri
 }
 
 test "a thread that shares its core with a sleeper loses nothing to ticks, or to the wake-up" {
-  expect schedule(0, [eager(2, 2, 32), job(1, 0, 1, 50)])
+  expect schedule(0, [eager(2, 2, 32), even_job(1, 0, 1, 50)])
     == "0:0-1-3z 1:3-4-40 0:40-41-43z 1:43-44-58"
 }
 
 test "a sleeper wakes before a job arrives, and before a tick" {
-  expect schedule(0, [eager(2, 2, 19), job(1, 0, 1, 18), job(2, 20, 1, 1)])
+  expect schedule(0, [eager(2, 2, 19), even_job(1, 0, 1, 18), even_job(2, 20, 1, 1)])
     .starts_with("0:0-1-3z 1:3-4-20 0:20-21-23z 2:23-24-")
 }
 
 test "a sleeper counts in its core's load" {
   // The first job's thread on core 0 is still at work at 7, and the second's on core 1 is asleep.
-  jobs = [job(1, 0, 1, 8), eager(1, 2, 2), job(1, 7, 1, 1), job(1, 7, 1, 1)]
+  jobs = [even_job(1, 0, 1, 8), eager(1, 2, 2), even_job(1, 7, 1, 1), even_job(1, 7, 1, 1)]
   expect schedule(1, jobs) == "1:0-1-3z 2:7-8-9"
 }
 
@@ -105,14 +100,14 @@ test "threads that wake together join in the order of their lines, and not of th
 test "a job takes no more steps for a limit that it never reaches" {
   barriers = end_of_time / 10
   for (threads, fastest, limit) in [(2, 10, 0), (2, 3, 7), (2, 3, end_of_time), (1, 3, 0)] {
-    given = Job { ..job(threads, 0, barriers, 10), fastest, spin_limit: limit }
-    outcome = outcome_of(two_cores, [given])
+    given = Job { ..even_job(threads, 0, barriers, 10), fastest, spin_limit: limit }
+    outcome = on_two_cores([given])
     expect outcome.elapsed == end_of_time and outcome.jobs[0].sleeps == 0
   }
 }
 
 test "a sleep takes no more steps for being long" {
-  outcome = outcome_of(two_cores, [eager(1, 1, end_of_time), job(1, 0, 1, end_of_time - 1)])
+  outcome = on_two_cores([eager(1, 1, end_of_time), even_job(1, 0, 1, end_of_time - 1)])
   expect outcome.elapsed == end_of_time and outcome.idle == 0
 }
 
@@ -127,12 +122,12 @@ test "a job that sleeps takes no more steps for being long, once its cores are i
   threads = rng.between(2, machine.cores - 1)
   slowest = rng.between(1, 30)
   long = Job {
-    ..job(threads, 0, rng.between(1_000_000_000, 1_000_000_000_000), slowest),
+    ..even_job(threads, 0, rng.between(1_000_000_000, 1_000_000_000_000), slowest),
     fastest: rng.between(1, slowest),
     spin_limit: rng.below(slowest),
   }
 
-  var jobs = [long, job(machine.cores, 1_000_000_000, 3, 5)] + visitors
+  var jobs = [long, even_job(machine.cores, 1_000_000_000, 3, 5)] + visitors
   sharers = jobs.size
   for at in 1..=500 {
     jobs.push(Job { ..eager(3, 1, 9), threads: machine.cores - threads, arrival: at * 1_000_001 })
@@ -200,9 +195,7 @@ fn modeled(world: World) -> Model {
   model
 }
 
-fn expect_as_modeled(world: World) {
-  modeled(world).expect_outcome(outcome_of(world.machine, world.jobs))
-}
+fn expect_as_modeled(world: World) { modeled(world).expect_outcome(independent_outcome_of(world)) }
 
 test "it agrees with the model" (seed: u32) {
   var rng = random.new(seed)
@@ -258,8 +251,8 @@ test "it agrees with the model when sleepers have their cores to themselves for 
 test "a job may arrive at any moment of another's rounds" {
   for switch in [0, 1, 4, 9] {
     for arrival in 0..120 {
-      long = Job { ..job(3, 0, 12, 7), fastest: 1, spin_limit: 2 }
-      jobs = [long, job(1 + arrival % 3, arrival, 1, 3)]
+      long = Job { ..even_job(3, 0, 12, 7), fastest: 1, spin_limit: 2 }
+      jobs = [long, even_job(1 + arrival % 3, arrival, 1, 3)]
       expect_as_modeled(World { machine: Machine { cores: 3, quantum: 10, switch }, jobs })
     }
   }
@@ -267,7 +260,8 @@ test "a job may arrive at any moment of another's rounds" {
 
 test "a job whose sleeps take it past the clock is refused" {
   machine = Machine { ..two_cores, switch: 9 }
-  expect outcome_of(machine, [eager(end_of_time / 3, 1, 2)]) fails OutOfTime {}
+  world = World { machine, jobs: [eager(end_of_time / 3, 1, 2)] }
+  expect independent_outcome_of(world) fails OutOfTime {}
 }
 
 test "at full size, the audit passes" (seed: u32) {
@@ -300,5 +294,5 @@ test "a limit that's never reached changes nothing" (seed: u32) {
   var rng = random.new(seed)
   world = full_size_world(edit rng)
   patient = world.jobs.map(given => Job { ..given, spin_limit: end_of_time })
-  expect outcome_of(world.machine, patient) == outcome_of(world.machine, world.jobs)
+  expect independent_outcome_of(World { ..world, jobs: patient }) == independent_outcome_of(world)
 }

@@ -2,7 +2,7 @@
 import random
 import server/scenarios { CommandResult, run_command }
 import ./worlds {
-  World, brimming_world, full_size_world, postponed, random_world, with_spin_limits,
+  World, brimming_world, even_job, full_size_world, postponed, random_world, with_spin_limits,
 }
 
 // Both need the whole of a two-core machine.
@@ -10,6 +10,15 @@ const two_jobs = "# A comment\npitching 2 0s 4 2ms..4ms\n\nfielding 2 0s 10 1ms\
 
 fn with_tool(scene: fn()) {
   scenarios.run(main, autostart: false, files: [("jobs", two_jobs)], scene)
+}
+
+// What the command finds under each scheduler, before it prints it.
+pub fn gang_outcome_of(world: World) -> Outcome {
+  gang_outcome(world.machine, world.jobs, draws_matrix: false, decimals: all_decimals)
+}
+
+pub fn independent_outcome_of(world: World) -> Outcome {
+  independent_outcome(world.machine, world.jobs)
 }
 
 fn refusal(exit_code: u8, message: Str) -> CommandResult {
@@ -598,11 +607,7 @@ test "the printed times add up when threads sleep" (seed: u32) with scenarios {
 }
 
 fn expect_times_add_up(world: World) {
-  outcomes = [
-    gang_outcome(world.machine, world.jobs, false),
-    independent_outcome(world.machine, world.jobs),
-  ]
-
+  outcomes = [gang_outcome_of(world), independent_outcome_of(world)]
   with_tool(() => {
     printed = report_on(world)
     job_lines = List.filled_by(world.jobs.size, at => times_of(printed, "job{at}"))
@@ -736,7 +741,7 @@ test "a run is refused before it begins just if a job, or all together, need mor
 ) with scenarios {
   var rng = random.new(seed)
   world = brimming_world(edit rng)
-  speck = Job { name: "job", threads: 1, arrival: 0, barriers: 1, fastest: 1, slowest: 1 }
+  speck = even_job(1, 0, 1, 1)
   with_tool(() => {
     expect run_on(world, "--matrix").stdout.starts_with("At ")
     for too_much in [
@@ -810,7 +815,7 @@ test "the pictures show each job's arrival and its finish, less than a turn late
     with scenarios {
   var rng = random.new(seed)
   world = random_world(edit rng)
-  outcome = gang_outcome(world.machine, world.jobs, false)
+  outcome = gang_outcome_of(world)
   with_tool(() => {
     pictures = pictures_in(report_on(world, "--matrix"))
     for at, job in world.jobs {

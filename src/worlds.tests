@@ -7,6 +7,11 @@ pub data World { machine: Machine, jobs: List<Job> }
 
 const year = 365 * 24 * 3600 * 1_000_000
 
+// A job whose threads all compute for the same time.
+pub fn even_job(threads: Int, arrival: Int, barriers: Int, work: Int) -> Job {
+  Job { name: "job", threads, arrival, barriers, fastest: work, slowest: work }
+}
+
 // The times are tiny, so that arrivals, barriers and the ends of turns often coincide.
 pub fn random_world(edit rng: random.Rng) -> World {
   cores = if rng.below(16) == 0 { 64 } else { rng.between(1, 8) }
