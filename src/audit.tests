@@ -6,8 +6,9 @@ import ./machine { Machine }
 import ./model { work }
 import ./worlds { World }
 
-// Returns what the ledger makes of the stints, having checked each of its numbers too.
-pub fn audited(world: World, stints: [Stint]) -> ignorable Outcome {
+// Checks that each job runs from its arrival until its last barrier opens, and that no core serves
+// two threads at once. Returns what the ledger makes of the stints, having checked each figure.
+pub fn audit_accounts(world: World, stints: [Stint]) -> ignorable Outcome {
   var ledger = Ledger.new(world.machine.cores, world.jobs.size)
   for stint in stints { ledger.book(stint) }
   outcome = ledger.close(world.jobs)
@@ -49,7 +50,7 @@ data Span { from: Int, until: Int }
 
 // Checks the rules of independent scheduling for spinning, sleeping and waking. Its stints have one
 // core each.
-pub fn audit_sleeping(world: World, stints: [Stint]) {
+pub fn audit_sleeps(world: World, stints: [Stint]) {
   by_core = split_by_core(world.machine, stints)
   busy = by_core.map(served => busy_spans(served))
   for at, job in world.jobs {

@@ -1,5 +1,5 @@
 import random
-import ./audit { audited }
+import ./audit { audit_accounts }
 import ./machine { OutOfTime, end_of_time }
 import ./main { gang_outcome_of }
 import ./model { Model }
@@ -145,7 +145,7 @@ test "at full size, the audit passes, and nobody spins for an absent partner" (s
   var rng = random.new(seed), stints = List<Stint>()
   world = full_size_world(edit rng)
   simulate(world.machine, world.jobs, (_, _) => {}, stint => stints.push(stint))
-  outcome = audited(world, stints)
+  outcome = audit_accounts(world, stints)
 
   // A job spins just as much as it would with the machine to itself, in one endless turn.
   for at, given in world.jobs {

@@ -1,5 +1,5 @@
 import random
-import ./audit { audit_sleeping, audited }
+import ./audit { audit_accounts, audit_sleeps }
 import ./ledger { Outcome }
 import ./machine { OutOfTime, end_of_time }
 import ./main { independent_outcome_of }
@@ -197,6 +197,12 @@ fn modeled(world: World) -> Model {
 
 fn expect_as_modeled(world: World) { modeled(world).expect_outcome(independent_outcome_of(world)) }
 
+fn audit_accounts_and_sleeps(world: World) {
+  stints = stints_of(world.machine, world.jobs)
+  audit_accounts(world, stints)
+  audit_sleeps(world, stints)
+}
+
 test "it agrees with the model" (seed: u32) {
   var rng = random.new(seed)
   expect_as_modeled(random_world(edit rng))
@@ -244,7 +250,7 @@ test "it agrees with the model when sleepers have their cores to themselves for 
   for _ in 0..3 {
     world = quiet_world(edit rng)
     expect_as_modeled(world)
-    audit_with_sleeping(world)
+    audit_accounts_and_sleeps(world)
   }
 }
 
@@ -267,19 +273,13 @@ test "a job whose sleeps take it past the clock is refused" {
 test "at full size, the audit passes" (seed: u32) {
   var rng = random.new(seed)
   world = full_size_world(edit rng)
-  audited(world, stints_of(world.machine, world.jobs))
-}
-
-fn audit_with_sleeping(world: World) {
-  stints = stints_of(world.machine, world.jobs)
-  audited(world, stints)
-  audit_sleeping(world, stints)
+  audit_accounts(world, stints_of(world.machine, world.jobs))
 }
 
 test "threads sleep just at their limit, and no wake-up is lost" (seed: u32) {
   var rng = random.new(seed)
   for world in [random_world(edit rng), long_world(edit rng), crowded_world(edit rng)] {
-    audit_with_sleeping(with_spin_limits(world, edit rng))
+    audit_accounts_and_sleeps(with_spin_limits(world, edit rng))
   }
 }
 
@@ -287,7 +287,7 @@ test "threads sleep just at their limit, and no wake-up is lost" (seed: u32) {
 test "threads sleep and wake by the rules when their times are of full size" (seed: u32) {
   var rng = random.new(seed), world = full_size_world(edit rng)
   for edit job in world.jobs { job.barriers /= 10 }
-  audit_with_sleeping(with_spin_limits(world, edit rng))
+  audit_accounts_and_sleeps(with_spin_limits(world, edit rng))
 }
 
 test "a limit that's never reached changes nothing" (seed: u32) {
