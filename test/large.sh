@@ -2,20 +2,35 @@
 # Runs large inputs through the built program on 64 cores, and adds up each report's columns.
 set -eu
 
+# Prints the two times on the report's line with this label, in units of their last decimal.
+times_of() {
+  sed -n "s/^$1 //p" report | sed 's/[0-9.]*%//g; s/\.//g'
+}
+
+# Checks that each scheduler's four kinds of time add up to its total, as they're printed.
+adds_up() {
+  for label in useful spinning switching idle total; do times_of "$label"; done | awk '
+    NR <= 4 { gang += $1; independent += $2 }
+    END { exit !(NR == 5 && gang == $1 && independent == $2) }
+  '
+}
+
+wrong() {
+  echo "$1 is wrong"
+  tail -n 12 report
+  exit 1
+}
+
 # Checks that the report has every job, that both schedulers did the work that was asked for, given
 # in microseconds, and that their four kinds of time make up all that the cores had. A third
 # argument is a spin limit.
 check() {
   "$PROGRAM" --cores 64 ${3:+--spin "$3"} "$1" > report
-  awk -v jobs="$(wc -l < "$1")" -v work="$2" '
-    function micros(text) { sub(/\./, "", text); return text + 0 }
-    /^job[0-9]/ { listed++ }
-    /^useful / { did_work = micros($2) == work && micros($4) == work }
-    /^(useful|spinning|switching|idle) / { gang += micros($2); independent += micros($4) }
-    /^total / { adds_up = gang == micros($2) && independent == micros($4) }
-    /^Last finish / { is_all = gang == 64 * micros($3) && independent == 64 * micros($4) }
-    END { exit !(listed == jobs && did_work && adds_up && is_all) }
-  ' report || { echo "$1: the report is wrong"; tail -n 12 report; exit 1; }
+  [ "$(grep -c '^job[0-9]' report)" -eq "$(wc -l < "$1")" ] || wrong "$1: the list of jobs"
+  adds_up || wrong "$1: a column's sum"
+  echo $(times_of useful) $(times_of total) $(times_of 'Last finish') | awk -v work="$2" '
+    END { exit !(NF == 6 && $1 == work && $2 == work && $3 == 64 * $5 && $4 == 64 * $6) }
+  ' || wrong "$1: the useful time or the total"
 }
 
 # Eight models of ten minutes each, with a barrier every millisecond.
@@ -32,13 +47,9 @@ check stream $((1000 * 2080 * 20 * 2000))
 
 # The same jobs, with one decimal. The columns still add up.
 "$PROGRAM" --cores 64 --decimals 1 stream > report
-awk '
-  function tenths(text) { sub(/\./, "", text); return text + 0 }
-  /^job[0-9]+ +[0-9]+( +[0-9]+\.[0-9])+$/ { listed++ }
-  /^(useful|spinning|switching|idle) / { gang += tenths($2); independent += tenths($4) }
-  /^total / { adds_up = gang == tenths($2) && independent == tenths($4) }
-  END { exit !(listed == 64000 && adds_up) }
-' report || { echo "stream: the rounded report is wrong"; tail -n 12 report; exit 1; }
+listed=$(grep -cE '^job[0-9]+ +[0-9]+( +[0-9]+\.[0-9])+$' report || true)
+[ "$listed" -eq 64000 ] || wrong "stream: the rounded list of jobs"
+adds_up || wrong "stream: a rounded column's sum"
 
 # 10,000 jobs at once, each of which leaves holes that no other can fill.
 awk 'BEGIN { for (i = 0; i < 10000; i++) print "job" i, "33 0s 1 500ms" }' > backlog
