@@ -2,7 +2,8 @@
 import random
 import server/scenarios { CommandResult, run_command }
 import ./worlds {
-  World, brimming_world, even_job, full_size_world, postponed, random_world, with_spin_limits,
+  World, brimming_world, even_job, full_size_world, postponed, random_world, season,
+  with_spin_limits,
 }
 
 // Both need the whole of a two-core machine.
@@ -231,14 +232,6 @@ test "sleeping changes nothing in the matrix" with scenarios {
 }
 
 test "the sample morning, with threads that sleep after 100us" with scenarios {
-  input = """
-    playoff-odds   16       0s       4000      1800us..2ms
-    pitching       10       0s       12000     900us..1ms
-    bullpen        6        0s       3000      2ms
-    fielding       8        2s       2000      4ms..5ms
-    baserunning    4        5s       20000     500us
-    scouting       1        5s       1         12s
-    """
   expected = """
     6 jobs on 16 cores. A turn is 10ms, and a switch takes 100µs.
     Times are in seconds. Spinning and core time are added up over the cores.
@@ -266,18 +259,13 @@ test "the sample morning, with threads that sleep after 100us" with scenarios {
     Jobs done sooner          3            3
 
     """
-  expect_report("--spin 100us", input, expected)
+  expect_report("--spin 100us", season, expected)
 }
 
 test "swapping the sample's last two jobs changes the winner, as the README warns" with scenarios {
-  input = """
-    playoff-odds   16       0s       4000      1800us..2ms
-    pitching       10       0s       12000     900us..1ms
-    bullpen        6        0s       3000      2ms
-    fielding       8        2s       2000      4ms..5ms
-    scouting       1        5s       1         12s
-    baserunning    4        5s       20000     500us
-    """
+  var lines = season.lines()
+  lines.swap(lines.size - 2, lines.size - 1)
+  input = lines.join("\n")
   with_tool(() => {
     printed = run_command("--spin 100us -d 1", input: input).stdout
     expect printed.contains("Mean turnaround   25.1         21.3\n")
@@ -311,14 +299,6 @@ test "the report says nothing of sleeping if every job spins forever" with scena
 }
 
 test "the sample morning, with one decimal" with scenarios {
-  input = """
-    playoff-odds 16 0s 4000 1800us..2ms
-    pitching 10 0s 12000 900us..1ms
-    bullpen 6 0s 3000 2ms
-    fielding 8 2s 2000 4ms..5ms
-    baserunning 4 5s 20000 500us
-    scouting 1 5s 1 12s
-    """
   expected = """
     6 jobs on 16 cores. A turn is 10ms, and a switch takes 100µs.
     Times are in seconds. Spinning and core time are added up over the cores.
@@ -345,7 +325,7 @@ test "the sample morning, with one decimal" with scenarios {
     Jobs done sooner     6            0
 
     """
-  expect_report("--decimals 1", input, expected)
+  expect_report("--decimals 1", season, expected)
 }
 
 test "with no decimals there's no point, and a half goes up" with scenarios {
@@ -501,14 +481,6 @@ test "a column adds up even where the nearest times wouldn't" with scenarios {
 }
 
 test "equal useful times print alike, though the columns are mended differently" with scenarios {
-  input = """
-    playoff-odds 16 0s 4000 1800us..2ms
-    pitching 10 0s 12000 900us..1ms
-    bullpen 6 0s 3000 2ms
-    fielding 8 2s 2000 4ms..5ms
-    baserunning 4 5s 20000 500us
-    scouting 1 5s 1 12s
-    """
   expected = """
     6 jobs on 16 cores. A turn is 10ms, and a switch takes 100µs.
     Times are in seconds. Spinning and core time are added up over the cores.
@@ -536,7 +508,7 @@ test "equal useful times print alike, though the columns are mended differently"
     Jobs done sooner      3            3
 
     """
-  expect_report("--spin 100us -d 2", input, expected)
+  expect_report("--spin 100us -d 2", season, expected)
 }
 
 test "useful time stays the nearest, and a tie among the others goes to the higher rows"

@@ -1,6 +1,6 @@
 // Draws machines and jobs for the tests to run.
 import random
-import ./jobs { Job }
+import ./jobs { Job, parse_line }
 import ./machine { Machine, end_of_time }
 
 pub data World { machine: Machine, jobs: List<Job> }
@@ -145,18 +145,23 @@ pub fn brimming_world(edit rng: random.Rng) -> World {
   World { machine: Machine { cores, quantum: end_of_time / 10, switch: 0 }, jobs }
 }
 
-// The sample in season.jobs with the default options, cut to a fiftieth of its length.
+// The sample morning, which README.md runs.
+pub const season: Str = embed "../season.jobs"
+
+// The sample with the default options, cut to a fiftieth of its length.
 pub fn season_world() -> World {
-  jobs = [
-    (16, 0, 80, 1800, 2000),
-    (10, 0, 240, 900, 1000),
-    (6, 0, 60, 2000, 2000),
-    (8, 40_000, 40, 4000, 5000),
-    (4, 100_000, 400, 500, 500),
-    (1, 100_000, 1, 240_000, 240_000),
-  ].map(((threads, arrival, barriers, fastest, slowest)) => {
-    Job { name: "job", threads, arrival, barriers, fastest, slowest }
-  })
+  var jobs = List<Job>()
+  for line in season.lines() {
+    job = parse_line(line, 16, none) else continue
+    arrival = job.arrival / 50
+    jobs.push(
+      if job.barriers >= 50 {
+        Job { ..job, arrival, barriers: job.barriers / 50 }
+      } else {
+        Job { ..job, arrival, fastest: job.fastest / 50, slowest: job.slowest / 50 }
+      }
+    )
+  }
 
   World { machine: Machine { cores: 16, quantum: 10_000, switch: 100 }, jobs }
 }
