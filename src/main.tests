@@ -1,6 +1,7 @@
 // These tests run the real main on a simulated machine.
 import random
 import server/scenarios { CommandResult, run_command }
+import ./command/printed { core_times, kinds_of_time, read_time, times_of }
 import ./worlds {
   World, brimming_world, even_job, full_size_world, postponed, random_world, season,
   with_spin_limits,
@@ -21,6 +22,8 @@ pub fn gang_outcome_of(world: World) -> Outcome {
 pub fn independent_outcome_of(world: World) -> Outcome {
   independent_outcome(world.machine, world.jobs)
 }
+
+fn out_of_time() -> CommandResult { refusal(1, "the jobs wouldn't finish within 1,000 years") }
 
 fn refusal(exit_code: u8, message: Str) -> CommandResult {
   CommandResult { exit_code, stderr: "gang: {message}\n" }
@@ -557,14 +560,6 @@ fn report_on(world: World, options: Str = "") -> Text {
   result.stdout
 }
 
-const kinds_of_time: List<Text> = ["useful", "spinning", "switching", "idle"]
-
-// Returns the times on the line that has this label, in microseconds.
-fn times_of(printed: Str, label: Str) -> List<Int> {
-  line = printed.lines().first_where(each => each.starts_with("{label} ")) else panic("no {label}")
-  line.words().filter(word => word.has('.')).filter_map(word => word.replace(".", "").to_int())
-}
-
 test "the printed times add up to the cores asked for, until the last job's finish" (seed: u32)
     with scenarios {
   var rng = random.new(seed)
@@ -600,13 +595,6 @@ fn expect_times_add_up(world: World) {
       expect kinds.sum() == times_of(printed, "total")[column]
     }
   })
-}
-
-// Reads a time that has exactly this many decimals, in microseconds.
-fn read_time(word: Str, decimals: Decimals) -> Int? {
-  (whole, fraction) = word.cut('.')
-  if fraction?.size != (if decimals == 0 { none } else { decimals }) { return none }
-  "{whole}{(fraction else "").pad_end(6, '0')}".to_int()
 }
 
 fn half_up(micros: Int, unit: Int) -> Int { (2 * micros + unit) / (2 * unit) * unit }
@@ -651,14 +639,6 @@ fn expect_line_rounded(exact: Str, rounded: Str, decimals: Decimals) {
   }
 }
 
-// Returns one scheduler's four kinds of core time, and then their total.
-fn core_times(printed: Str, column: Int, decimals: Decimals) -> List<Int> {
-  header = printed.lines().find_where(line => line.starts_with("Core time")) else panic("no table")
-  printed.lines()[header + 1..header + 6].map(line => {
-    read_time(line.words().list()[1 + 2 * column], decimals) else panic("not a time")
-  })
-}
-
 fn expect_column_rounded(exact: Str, rounded: Str, column: Int, decimals: Decimals) {
   unit = 10.pow(6 - decimals)
   nearest = core_times(exact, column, 6).map(micros => half_up(micros, unit))
@@ -690,18 +670,14 @@ fn expect_refused_just_past_the_clock(world: World) {
     longest_delay = (end_of_time - max(finishes[0], finishes[1])) / quantum * quantum
     expect times_of(report_on(postponed(world, longest_delay)), "Last finish")
       == finishes.map(finish => finish + longest_delay)
-    expect run_on(postponed(world, longest_delay + quantum))
-      == refusal(1, "the jobs wouldn't finish within 1,000 years")
+    expect run_on(postponed(world, longest_delay + quantum)) == out_of_time()
   })
 }
 
 test "jobs that plainly outlast the clock are refused at once, with no pictures" with scenarios {
   with_tool(() => {
     for input in ["a 16 0s 1 600y\nb 16 0s 1 600y\n", "a 16 999y 1 2y\n"] {
-      for options in ["", "--matrix"] {
-        expect run_command(options, input: input)
-          == refusal(1, "the jobs wouldn't finish within 1,000 years")
-      }
+      for options in ["", "--matrix"] { expect run_command(options, input: input) == out_of_time() }
 
       expect run_command("", input: "{input}c 0 0s 1 1ms\n").stderr.contains("THREADS must be")
     }
@@ -721,8 +697,7 @@ test "a run is refused before it begins just if a job, or all together, need mor
       World { ..world, jobs: world.jobs + [speck] },
       World { ..world, jobs: List.filled(6, world.jobs).flat_map(some_jobs => some_jobs) },
     ] {
-      expect run_on(too_much, "--matrix")
-        == refusal(1, "the jobs wouldn't finish within 1,000 years")
+      expect run_on(too_much, "--matrix") == out_of_time()
     }
   })
 }
@@ -847,8 +822,7 @@ test "a mistake in the jobs exits with 1" with scenarios {
     expect run_command("", input: "a 2 0s 1 1ms spin=1ms\nb 2 0s 1 1ms spin=soon\n")
       == refusal(1, "line 2: {Problem.bad_spin.message}")
     expect run_command("", input: "# nothing\n") == refusal(1, "there are no jobs to schedule")
-    expect run_command("", input: "late 1 1000y 1 1us")
-      == refusal(1, "the jobs wouldn't finish within 1,000 years")
+    expect run_command("", input: "late 1 1000y 1 1us") == out_of_time()
   })
 }
 
