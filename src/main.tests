@@ -1,4 +1,5 @@
-// These tests run the real main on a simulated machine.
+// Runs the real main on a simulated machine. The helpers come first, and then the tests of the
+// command line and the exit codes. The tests in command/ use the same helpers, a subject to a file.
 import random
 import server/scenarios { CommandResult, run_command }
 import ./command/printed { core_times, kinds_of_time, read_time, times_of }
@@ -10,9 +11,40 @@ import ./worlds {
 // Both need the whole of a two-core machine.
 const two_jobs = "# A comment\npitching 2 0s 4 2ms..4ms\n\nfielding 2 0s 10 1ms\n"
 
-fn with_tool(scene: fn()) {
+pub fn with_tool(scene: fn()) {
   scenarios.run(main, autostart: false, files: [("jobs", two_jobs)], scene)
 }
+
+pub fn expect_report(options: Str, input: Str, expected: Str) {
+  with_tool(() => {
+    expect run_command(options, input: input) == CommandResult { stdout: expected }
+  })
+}
+
+// Runs the command on the world's machine and jobs, which it names job0, job1 and so on.
+pub fn run_on(world: World, options: Str = "") -> CommandResult {
+  var input = ""
+  for at, job in world.jobs {
+    work = "{job.fastest}us..{job.slowest}us"
+    spin = job.spin_limit.map(limit => " spin={limit}us") else ""
+    input.add("job{at} {job.threads} {job.arrival}us {job.barriers} {work}{spin}\n")
+  }
+
+  Machine { cores, quantum, switch } = world.machine
+  run_command("-c {cores} -q {quantum}us -s {switch}us {options}", input: input)
+}
+
+pub fn report_on(world: World, options: Str = "") -> Text {
+  result = run_on(world, options)
+  expect result.exit_code == 0
+  result.stdout
+}
+
+pub fn refusal(exit_code: u8, message: Str) -> CommandResult {
+  CommandResult { exit_code, stderr: "gang: {message}\n" }
+}
+
+pub fn out_of_time() -> CommandResult { refusal(1, "the jobs wouldn't finish within 1,000 years") }
 
 // What the command finds under each scheduler, before it prints it.
 pub fn gang_outcome_of(world: World) -> Outcome {
@@ -21,12 +53,6 @@ pub fn gang_outcome_of(world: World) -> Outcome {
 
 pub fn independent_outcome_of(world: World) -> Outcome {
   independent_outcome(world.machine, world.jobs)
-}
-
-fn out_of_time() -> CommandResult { refusal(1, "the jobs wouldn't finish within 1,000 years") }
-
-fn refusal(exit_code: u8, message: Str) -> CommandResult {
-  CommandResult { exit_code, stderr: "gang: {message}\n" }
 }
 
 test "the report, from a file or from standard input" with scenarios {
@@ -66,239 +92,6 @@ test "turnaround counts from arrival, and a tie is sooner for neither" with scen
     expect printed.contains("Mean turnaround   1.500000     1.500000\n")
     expect printed.contains("Jobs done sooner         0            0\n")
   })
-}
-
-test "--spin limits the jobs that have no limit of their own" with scenarios {
-  // The first thread waits 400us at each of the two barriers.
-  cases = [
-    ("", "", 800),
-    ("--spin 0s", "", 0),
-    ("--spin 100us", "", 200),
-    ("--spin 1000y", "", 800),
-    ("", "spin=50us", 100),
-    ("--spin 100us", "spin=50us", 100),
-    ("--spin 100us", "spin=forever", 800),
-  ]
-  with_tool(() => {
-    for (option, field, spinning) in cases {
-      printed = run_command("-c 2 {option}", input: "a 2 0s 2 100us..500us {field}").stdout
-      expect times_of(printed, "spinning") == [800, spinning]
-    }
-  })
-}
-
-fn expect_report(options: Str, input: Str, expected: Str) {
-  with_tool(() => {
-    expect run_command(options, input: input) == CommandResult { stdout: expected }
-  })
-}
-
-test "a spin limit adds a line to the heading, and two columns to the jobs" with scenarios {
-  input = "a 2 0s 2 100us..500us\n"
-  expected = """
-    1 job on 2 cores. A turn is 10ms, and a switch takes 100µs.
-    Times are in seconds. Spinning and core time are added up over the cores.
-    Under independent scheduling, a thread sleeps once it has spun for its job's limit.
-
-                               Needs      Gang  Independent      Gang  Independent      Spin  Independent
-    Job  Threads   Arrives     alone    finish       finish  spinning     spinning     limit       sleeps
-    a          2  0.000000  0.001000  0.001100     0.001100  0.000800     0.000200  0.000100            2
-
-    Core time      Gang          Independent
-    useful     0.001200   54.5%     0.001200   54.5%
-    spinning   0.000800   36.4%     0.000200    9.1%
-    switching  0.000200    9.1%     0.000300   13.6%
-    idle       0.000000    0.0%     0.000500   22.7%
-    total      0.002200  100.0%     0.002200  100.0%
-
-                          Gang  Independent
-    Last finish       0.001100     0.001100
-    Mean turnaround   0.001100     0.001100
-    Jobs done sooner         0            0
-
-    """
-  expect_report("--cores 2 --spin 100us", input, expected)
-}
-
-test "a limit that's reached as the barrier opens, a limit of 0s, and none" with scenarios {
-  input = """
-    tie 2 0s 2 100us..500us
-    eager 2 0s 3 450us..500us spin=0s
-    busy 2 0s 2 100us..900us spin=forever
-    """
-  expected = """
-    3 jobs on 6 cores. A turn is 10ms, and a switch takes 100µs.
-    Times are in seconds. Spinning and core time are added up over the cores.
-    Under independent scheduling, a thread sleeps once it has spun for its job's limit.
-
-                                 Needs      Gang  Independent      Gang  Independent      Spin  Independent
-    Job    Threads   Arrives     alone    finish       finish  spinning     spinning     limit       sleeps
-    tie          2  0.000000  0.001000  0.001100     0.001100  0.000800     0.000800  0.000400            0
-    eager        2  0.000000  0.001500  0.001600     0.001750  0.000150     0.000000  0.000000            3
-    busy         2  0.000000  0.001800  0.001900     0.001900  0.001600     0.001600   forever            0
-
-    Core time      Gang          Independent
-    useful     0.006050   53.1%     0.006050   53.1%
-    spinning   0.002550   22.4%     0.002400   21.1%
-    switching  0.000600    5.3%     0.000800    7.0%
-    idle       0.002200   19.3%     0.002150   18.9%
-    total      0.011400  100.0%     0.011400  100.0%
-
-                          Gang  Independent
-    Last finish       0.001900     0.001900
-    Mean turnaround   0.001533     0.001583
-    Jobs done sooner         1            0
-
-    """
-  expect_report("--cores 6 --spin 400us", input, expected)
-}
-
-test "a thread's spinning carries over to its next turn" with scenarios {
-  input = """
-    a 2 0s 1 500us..4ms spin=800us  # its spinning spans two turns
-    b 1 0s 1 2ms
-    """
-  expected = """
-    2 jobs on 2 cores. A turn is 1ms, and a switch takes 0s.
-    Times are in seconds. Spinning and core time are added up over the cores.
-    Under independent scheduling, a thread sleeps once it has spun for its job's limit.
-
-                               Needs      Gang  Independent      Gang  Independent      Spin  Independent
-    Job  Threads   Arrives     alone    finish       finish  spinning     spinning     limit       sleeps
-    a          2  0.000000  0.004000  0.006000     0.004000  0.003500     0.000800  0.000800            1
-    b          1  0.000000  0.002000  0.004000     0.003300  0.000000     0.000000   forever            0
-
-    Core time      Gang          Independent
-    useful     0.006500   54.2%     0.006500   81.2%
-    spinning   0.003500   29.2%     0.000800   10.0%
-    switching  0.000000    0.0%     0.000000    0.0%
-    idle       0.002000   16.7%     0.000700    8.8%
-    total      0.012000  100.0%     0.008000  100.0%
-
-                          Gang  Independent
-    Last finish       0.006000     0.004000
-    Mean turnaround   0.005000     0.003650
-    Jobs done sooner         0            2
-
-    """
-  expect_report("--cores 2 --quantum 1ms --switch 0s", input, expected)
-}
-
-test "sleeping changes nothing in the matrix" with scenarios {
-  input = """
-    a 3 6ms 2 1ms
-    b 3 5ms 2 3ms..5ms
-    c 1 8ms 2 3ms
-    d 1 10ms 2 5ms
-    """
-  expected = """
-    At 0.005000
-      row 1  ###.  b
-
-    At 0.015000
-      row 1  ###.  a
-             ...#  c
-      row 2  #...  d
-             ...+  c
-
-    At 0.021000
-      row 1  #...  d
-
-    At 0.031000
-      no jobs
-
-    4 jobs on 4 cores. A turn is 12ms, and a switch takes 0s.
-    Times are in seconds. Spinning and core time are added up over the cores.
-    Under independent scheduling, a thread sleeps once it has spun for its job's limit.
-
-                               Needs      Gang  Independent      Gang  Independent      Spin  Independent
-    Job  Threads   Arrives     alone    finish       finish  spinning     spinning     limit       sleeps
-    a          3  0.006000  0.002000  0.017000     0.011000  0.000000     0.000000  0.000000            2
-    b          3  0.005000  0.010000  0.015000     0.015000  0.006000     0.000000  0.000000            3
-    c          1  0.008000  0.006000  0.021000     0.021000  0.000000     0.000000  0.000000            0
-    d          1  0.010000  0.010000  0.031000     0.021000  0.000000     0.000000  0.000000            0
-
-    Core time      Gang          Independent
-    useful     0.046000   37.1%     0.046000   54.8%
-    spinning   0.006000    4.8%     0.000000    0.0%
-    switching  0.000000    0.0%     0.000000    0.0%
-    idle       0.072000   58.1%     0.038000   45.2%
-    total      0.124000  100.0%     0.084000  100.0%
-
-                          Gang  Independent
-    Last finish       0.031000     0.021000
-    Mean turnaround   0.013750     0.009750
-    Jobs done sooner         0            2
-
-    """
-  expect_report("--cores 4 --quantum 12ms --switch 0s --spin 0s --matrix", input, expected)
-}
-
-test "the sample morning, with threads that sleep after 100us" with scenarios {
-  expected = """
-    6 jobs on 16 cores. A turn is 10ms, and a switch takes 100µs.
-    Times are in seconds. Spinning and core time are added up over the cores.
-    Under independent scheduling, a thread sleeps once it has spun for its job's limit.
-
-                                         Needs       Gang  Independent      Gang  Independent      Spin  Independent
-    Job           Threads   Arrives      alone     finish       finish  spinning     spinning     limit       sleeps
-    playoff-odds       16  0.000000   8.000000  23.240900    27.571558  6.420000     5.915127  0.000100        58426
-    pitching           10  0.000000  12.000000  31.303200    35.062111  6.048000     8.630574  0.000100        58821
-    bullpen             6  0.000000   6.000000  14.160600    19.077800  0.000000     1.188466  0.000100        10404
-    fielding            8  2.000000  10.000000  29.292000    18.362745  8.006000     1.389262  0.000100        13643
-    baserunning         4  5.000000  10.000000  31.292000    30.416825  0.000000     2.107713  0.000100        19601
-    scouting            1  5.000000  12.000000  26.201800    26.015086  0.000000     0.000000  0.000100            0
-
-    Core time        Gang          Independent
-    useful     395.526000   79.0%   395.526000   70.5%
-    spinning    20.474000    4.1%    19.231142    3.4%
-    switching    4.084100    0.8%    17.787200    3.2%
-    idle        80.767100   16.1%   128.449434   22.9%
-    total      500.851200  100.0%   560.993776  100.0%
-
-                           Gang  Independent
-    Last finish       31.303200    35.062111
-    Mean turnaround   23.915083    24.084354
-    Jobs done sooner          3            3
-
-    """
-  expect_report("--spin 100us", season, expected)
-}
-
-test "swapping the sample's last two jobs changes the winner, as the README warns" with scenarios {
-  var lines = season.lines()
-  lines.swap(lines.size - 2, lines.size - 1)
-  input = lines.join("\n")
-  with_tool(() => {
-    printed = run_command("--spin 100us -d 1", input: input).stdout
-    expect printed.contains("Mean turnaround   25.1         21.3\n")
-  })
-}
-
-test "the report says nothing of sleeping if every job spins forever" with scenarios {
-  input = "a 2 0s 2 100us..500us spin=forever\n"
-  expected = """
-    1 job on 2 cores. A turn is 10ms, and a switch takes 100µs.
-    Times are in seconds. Spinning and core time are added up over the cores.
-
-                               Needs      Gang  Independent      Gang  Independent
-    Job  Threads   Arrives     alone    finish       finish  spinning     spinning
-    a          2  0.000000  0.001000  0.001100     0.001100  0.000800     0.000800
-
-    Core time      Gang          Independent
-    useful     0.001200   54.5%     0.001200   54.5%
-    spinning   0.000800   36.4%     0.000800   36.4%
-    switching  0.000200    9.1%     0.000200    9.1%
-    idle       0.000000    0.0%     0.000000    0.0%
-    total      0.002200  100.0%     0.002200  100.0%
-
-                          Gang  Independent
-    Last finish       0.001100     0.001100
-    Mean turnaround   0.001100     0.001100
-    Jobs done sooner         0            0
-
-    """
-  expect_report("--cores 2 --spin 100us", input, expected)
 }
 
 test "the sample morning, with one decimal" with scenarios {
@@ -539,25 +332,6 @@ test "useful time stays the nearest, and a tie among the others goes to the high
     """
   options = "--cores 2 --quantum 500ms --switch 200ms -d 0"
   expect_report(options, "a 2 200ms 1 500ms..900ms\n", expected)
-}
-
-// Runs the command on the world's machine and jobs, which it names job0, job1 and so on.
-fn run_on(world: World, options: Str = "") -> CommandResult {
-  var input = ""
-  for at, job in world.jobs {
-    work = "{job.fastest}us..{job.slowest}us"
-    spin = job.spin_limit.map(limit => " spin={limit}us") else ""
-    input.add("job{at} {job.threads} {job.arrival}us {job.barriers} {work}{spin}\n")
-  }
-
-  Machine { cores, quantum, switch } = world.machine
-  run_command("-c {cores} -q {quantum}us -s {switch}us {options}", input: input)
-}
-
-fn report_on(world: World, options: Str = "") -> Text {
-  result = run_on(world, options)
-  expect result.exit_code == 0
-  result.stdout
 }
 
 test "the printed times add up to the cores asked for, until the last job's finish" (seed: u32)
