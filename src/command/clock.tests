@@ -1,8 +1,8 @@
 // Runs that reach the end of the clock, after 1,000 years.
 import random
-import server/scenarios { run_command }
+import server/scenarios { CommandResult, run_command }
 import ../machine { end_of_time }
-import ../main { out_of_time, report_on, run_on, with_tool }
+import ../main { expect_report, out_of_time, report_on, run_on, with_tool }
 import ../worlds { World, brimming_world, even_job, postponed, random_world, with_spin_limits }
 import ./printed { times_of }
 
@@ -15,6 +15,41 @@ fn expect_refused_just_past_the_clock(world: World) {
     expect times_of(report_on(postponed(world, longest_delay)), "Last finish")
       == finishes.map(finish => finish + longest_delay)
     expect run_on(postponed(world, longest_delay + quantum)) == out_of_time()
+  })
+}
+
+test "jobs may take all of the clock" with scenarios {
+  input = "a 1 0s 1 500y\nb 1 0s 1 500y\n"
+  expected = """
+    2 jobs on 1 core. A turn is 876000h0m0s, and a switch takes 0s.
+    Times are in seconds. Spinning and core time are added up over the cores.
+
+                                 Needs         Gang  Independent      Gang  Independent
+    Job  Threads  Arrives        alone       finish       finish  spinning     spinning
+    a          1        0  15768000000  28382400000  28382400000         0            0
+    b          1        0  15768000000  31536000000  31536000000         0            0
+
+    Core time         Gang          Independent
+    useful     31536000000  100.0%  31536000000  100.0%
+    spinning             0    0.0%            0    0.0%
+    switching            0    0.0%            0    0.0%
+    idle                 0    0.0%            0    0.0%
+    total      31536000000  100.0%  31536000000  100.0%
+
+                             Gang  Independent
+    Last finish       31536000000  31536000000
+    Mean turnaround   29959200000  29959200000
+    Jobs done sooner            0            0
+
+    """
+  expect_report("--cores 1 --quantum 100y --switch 0s -d 0", input, expected)
+}
+
+test "a run that's only refused at the clock's end has drawn its pictures by then" with scenarios {
+  input = "a 2 0s 1 600y\nb 2 0s 1 600y\n"
+  with_tool(() => {
+    expect run_command("--cores 3 --quantum 100y --switch 0s --matrix -d 0", input: input)
+      == CommandResult { ..out_of_time(), stdout: "At 0\n  row 1  ##.  a\n  row 2  #.#  b\n\n" }
   })
 }
 

@@ -1,12 +1,20 @@
 // How the jobs' lines are read.
 import random
 import server/scenarios { run_command }
+import ../jobs { Problem }
 import ../main { expect_report, refusal, with_tool }
 
 test "a comment that ends in a carriage return doesn't hide the next job" with scenarios {
   with_tool(() => {
     printed = run_command("", input: "a 1 0s 1 1ms # nightly\rb 1 0s 1 1ms\r").stdout
     expect printed.starts_with("2 jobs ")
+  })
+}
+
+test "a range with three dots is refused on its own line, however the lines end" with scenarios {
+  input = "a 2 0s 1 1ms # nightly\r\r\nb 2 0s 1 .5ms..1ms\rc 2 0s 1 100us...2ms\n"
+  with_tool(() => {
+    expect run_command("", input: input) == refusal(1, "line 4: {Problem.bad_work.message}")
   })
 }
 

@@ -43,3 +43,113 @@ test "swapping the sample's last two jobs changes the winner, as the README warn
     expect printed.contains("Mean turnaround   25.1         21.3\n")
   })
 }
+
+test "two jobs can take turns on the same cores while others sit idle" with scenarios {
+  input = """
+    a 8 0s 1 60s
+    b 8 0s 1 1s
+    c 8 0s 1 60s
+    d 8 0s 1 1s
+    """
+  expected = """
+    At 0.0
+      row 1  ########........  a
+             ........########  b
+      row 2  ########........  c
+             ........########  d
+
+    At 2.0
+      row 1  ########........  c
+             ........########  d
+      row 2  ########........  a
+             ........++++++++  d
+
+    At 2.0
+      row 1  ########........  a
+      row 2  ########........  c
+
+    At 121.2
+      row 1  ########........  c
+
+    At 121.2
+      no jobs
+
+    4 jobs on 16 cores. A turn is 10ms, and a switch takes 100µs.
+    Times are in seconds. Spinning and core time are added up over the cores.
+
+                           Needs    Gang  Independent      Gang  Independent
+    Job  Threads  Arrives  alone  finish       finish  spinning     spinning
+    a          8      0.0   60.0   121.2        121.2       0.0          0.0
+    b          8      0.0    1.0     2.0          2.0       0.0          0.0
+    c          8      0.0   60.0   121.2        121.2       0.0          0.0
+    d          8      0.0    1.0     2.0          2.0       0.0          0.0
+
+    Core time    Gang          Independent
+    useful      976.0   50.3%        976.0   50.3%
+    spinning      0.0    0.0%          0.0    0.0%
+    switching     9.9    0.5%          9.9    0.5%
+    idle        953.5   49.2%        953.6   49.2%
+    total      1939.4  100.0%       1939.5  100.0%
+
+                       Gang  Independent
+    Last finish       121.2        121.2
+    Mean turnaround    61.6         61.6
+    Jobs done sooner      2            1
+
+    """
+  expect_report("--matrix -d 1", input, expected)
+}
+
+test "the time before the first arrival counts as idle" with scenarios {
+  input = "a 16 9h 1 1h\n"
+  expected = """
+    1 job on 16 cores. A turn is 10ms, and a switch takes 100µs.
+    Times are in seconds. Spinning and core time are added up over the cores.
+
+                           Needs    Gang  Independent      Gang  Independent
+    Job  Threads  Arrives  alone  finish       finish  spinning     spinning
+    a         16    32400   3600   36000        36000         0            0
+
+    Core time    Gang          Independent
+    useful      57600   10.0%        57600   10.0%
+    spinning        0    0.0%            0    0.0%
+    switching       0    0.0%            0    0.0%
+    idle       518400   90.0%       518400   90.0%
+    total      576000  100.0%       576000  100.0%
+
+                       Gang  Independent
+    Last finish       36000        36000
+    Mean turnaround    3600         3600
+    Jobs done sooner      0            0
+
+    """
+  expect_report("-d 0", input, expected)
+}
+
+test "one short job can leave another sleeping for the rest of its run" with scenarios {
+  input = "a 16 0s 100000 1ms\nb 16 1s 1 1ms\n"
+  expected = """
+    2 jobs on 16 cores. A turn is 10ms, and a switch takes 100µs.
+    Times are in seconds. Spinning and core time are added up over the cores.
+    Under independent scheduling, a thread sleeps once it has spun for its job's limit.
+
+                                 Needs        Gang  Independent      Gang  Independent      Spin  Independent
+    Job  Threads   Arrives       alone      finish       finish  spinning     spinning     limit       sleeps
+    a         16  0.000000  100.000000  100.001300   109.901350  0.000000    39.600750  0.000050       792015
+    b         16  1.000000    0.001000    1.011100     1.001250  0.000000     0.000050  0.000050            1
+
+    Core time         Gang          Independent
+    useful     1600.016000  100.0%  1600.016000   91.0%
+    spinning      0.000000    0.0%    39.600800    2.3%
+    switching     0.004800    0.0%    79.203300    4.5%
+    idle          0.000000    0.0%    39.601500    2.3%
+    total      1600.020800  100.0%  1758.421600  100.0%
+
+                            Gang  Independent
+    Last finish       100.001300   109.901350
+    Mean turnaround    50.006200    54.951300
+    Jobs done sooner           1            1
+
+    """
+  expect_report("--spin 50us", input, expected)
+}

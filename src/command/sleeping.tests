@@ -188,3 +188,39 @@ test "sleeping changes nothing in the matrix" with scenarios {
     """
   expect_report("--cores 4 --quantum 12ms --switch 0s --spin 0s --matrix", input, expected)
 }
+
+test "a job that sleeps on cores of its own is interrupted, while others share theirs"
+    with scenarios {
+  input = """
+    own 2 0s 500 20us..60us
+    x 3 0s 20 200us..400us
+    y 1 300us 1 5ms
+    late 5 20ms 3 50us..90us spin=forever
+    """
+  expected = """
+    4 jobs on 5 cores. A turn is 1ms, and a switch takes 100µs.
+    Times are in seconds. Spinning and core time are added up over the cores.
+    Under independent scheduling, a thread sleeps once it has spun for its job's limit.
+
+                                Needs      Gang  Independent      Gang  Independent      Spin  Independent
+    Job   Threads   Arrives     alone    finish       finish  spinning     spinning     limit       sleeps
+    own         2  0.000000  0.030000  0.036770     0.075200  0.020000     0.005000  0.000010          500
+    x           3  0.000000  0.008000  0.008100     0.008100  0.006000     0.000300  0.000010           30
+    y           1  0.000300  0.005000  0.012600     0.006910  0.000000     0.000000  0.000010            0
+    late        5  0.020000  0.000270  0.021970     0.020480  0.000300     0.000710   forever            0
+
+    Core time      Gang          Independent
+    useful     0.064050   34.8%     0.064050   17.0%
+    spinning   0.026300   14.3%     0.006010    1.6%
+    switching  0.003000    1.6%     0.054500   14.5%
+    idle       0.090500   49.2%     0.251440   66.9%
+    total      0.183850  100.0%     0.376000  100.0%
+
+                          Gang  Independent
+    Last finish       0.036770     0.075200
+    Mean turnaround   0.014785     0.022597
+    Jobs done sooner         1            2
+
+    """
+  expect_report("--cores 5 --quantum 1ms --spin 10us", input, expected)
+}
