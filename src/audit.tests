@@ -31,8 +31,9 @@ pub fn audit_accounts(world: World, stints: [Stint]) -> ignorable Outcome {
   }
 
   expect outcome.elapsed == last_finish
-  expect outcome.switching == by_core.sum(served => served.sum(stint => stint.starts - stint.from))
-  expect outcome.idle == by_core.sum(served => idle_time(served, last_finish))
+  expect outcome.times.switching
+    == by_core.sum(served => served.sum(stint => stint.starts - stint.from))
+  expect outcome.times.idle == by_core.sum(served => idle_time(served, last_finish))
   outcome
 }
 

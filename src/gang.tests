@@ -150,7 +150,7 @@ test "at full size, the audit passes, and nobody spins for an absent partner" (s
   // A job spins just as much as it would with the machine to itself, in one endless turn.
   for at, given in world.jobs {
     alone = World { machine: Machine { ..world.machine, quantum: end_of_time }, jobs: [given] }
-    expect outcome.jobs[at].spinning == gang_outcome_of(alone).spinning
+    expect outcome.jobs[at].spinning == gang_outcome_of(alone).times.spinning
     expect given.fastest < given.slowest or outcome.jobs[at].spinning == 0
   }
 }

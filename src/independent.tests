@@ -39,7 +39,7 @@ test "a thread spins while its partner is off its core" {
 
 test "a job that has its cores to itself takes no more steps for being long" {
   outcome = on_two_cores([even_job(2, 0, end_of_time, 1)])
-  expect outcome.elapsed == end_of_time and outcome.spinning == 0
+  expect outcome.elapsed == end_of_time and outcome.times.spinning == 0
 }
 
 test "the clock can't be run past its end" {
@@ -108,7 +108,7 @@ test "a job takes no more steps for a limit that it never reaches" {
 
 test "a sleep takes no more steps for being long" {
   outcome = on_two_cores([eager(1, 1, end_of_time), even_job(1, 0, 1, end_of_time - 1)])
-  expect outcome.elapsed == end_of_time and outcome.idle == 0
+  expect outcome.elapsed == end_of_time and outcome.times.idle == 0
 }
 
 // The first job has a billion barriers or more. Others share its cores at the start, and one does

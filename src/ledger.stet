@@ -28,6 +28,11 @@ pub type Entry = stint(Stint) | cycle(Cycle)
 // Microseconds, added up over cores.
 pub type CoreTime = Int where it >= 0
 
+// How the cores' time was spent.
+pub data CoreTimes { useful: CoreTime, spinning: CoreTime, switching: CoreTime, idle: CoreTime }
+
+pub fn CoreTimes.total(self) -> CoreTime { @useful + @spinning + @switching + @idle }
+
 pub data JobOutcome { finish: Micros, useful: CoreTime, spinning: CoreTime, sleeps: Int }
 
 // How a whole simulation went, from time 0 until its last job finished.
@@ -35,13 +40,11 @@ pub type Outcome {
   pub readonly cores: CoreCount,
   pub readonly elapsed: Micros,
   pub readonly jobs: List<JobOutcome>,
-  pub readonly useful: CoreTime,
-  pub readonly spinning: CoreTime,
-  pub readonly switching: CoreTime,
-  pub readonly idle: CoreTime,
+  pub readonly times: CoreTimes,
 }
-  claim @useful + @spinning + @switching + @idle == @cores * @elapsed
-  claim @useful == @jobs.sum(job => job.useful) and @spinning == @jobs.sum(job => job.spinning)
+  claim @times.useful + @times.spinning + @times.switching + @times.idle == @cores * @elapsed
+  claim @times.useful == @jobs.sum(job => job.useful)
+    and @times.spinning == @jobs.sum(job => job.spinning)
 
   // The run ends just as its last job finishes.
   claim every job in @jobs { job.finish <= @elapsed }
@@ -199,7 +202,7 @@ spec fn have_finished(before: [Account], after: [Account], stints: [Stint], dela
 pub fn Ledger.close(self, jobs: [Job]) -> Outcome {
   require jobs.size == @accounts.size
   claim result.cores == @cores() and result.jobs.size == jobs.size
-  claim result.switching == @switching
+  claim result.times.switching == @switching
   claim every at, job in result.jobs {
     job.finish == @accounts[at].finish
       and job.useful == jobs[at].total_work()
@@ -220,13 +223,12 @@ pub fn Ledger.close(self, jobs: [Job]) -> Outcome {
   }
 
   elapsed = @booked_until.max() else panic("a machine has at least one core")
-  Outcome {
-    cores: @booked_until.size,
-    elapsed,
+  times = CoreTimes {
     useful: outcomes.sum(job => job.useful),
     spinning: outcomes.sum(job => job.spinning),
     switching: @switching,
     idle: @idle + @booked_until.sum(until => elapsed - until),
-    jobs: outcomes,
   }
+
+  Outcome { cores: @booked_until.size, elapsed, jobs: outcomes, times }
 }

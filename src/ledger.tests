@@ -15,7 +15,7 @@ test "all of the machine's time is useful, spinning, switching or idle" {
   outcome = ledger.close([pair()])
   expect outcome.elapsed == 20
   expect outcome.jobs == [JobOutcome { finish: 20, useful: 12, spinning: 5, sleeps: 0 }]
-  expect (outcome.useful, outcome.spinning, outcome.switching, outcome.idle) == (12, 5, 4, 39)
+  expect outcome.times == CoreTimes { useful: 12, spinning: 5, switching: 4, idle: 39 }
 }
 
 test "the run lasts until the latest finish, whichever job and core have it" {
@@ -24,7 +24,7 @@ test "the run lasts until the latest finish, whichever job and core have it" {
   ledger.book(Stint { job: 0, cores: 0b11, from: 0, starts: 1, until: 9 })
 
   outcome = ledger.close([pair(), pair()])
-  expect (outcome.cores, outcome.elapsed, outcome.idle) == (64, 30, 60 * 30 + 2 * 21)
+  expect (outcome.cores, outcome.elapsed, outcome.times.idle) == (64, 30, 60 * 30 + 2 * 21)
 }
 
 test "each thread that falls asleep is counted for its own job" {

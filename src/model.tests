@@ -113,5 +113,5 @@ pub fn Model.expect_outcome(self, outcome: Outcome) {
     expect (job.useful, job.spinning, job.sleeps) == (actual.useful, actual.spinning, actual.sleeps)
   }
 
-  expect (@now, @switching, @idle) == (outcome.elapsed, outcome.switching, outcome.idle)
+  expect (@now, @switching, @idle) == (outcome.elapsed, outcome.times.switching, outcome.times.idle)
 }

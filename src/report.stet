@@ -3,7 +3,7 @@
 import time
 import unicode { Align }
 import ./jobs { Job }
-import ./ledger { CoreTime, Outcome }
+import ./ledger { CoreTime, CoreTimes, Outcome }
 import ./machine { Machine, Micros }
 import ./rounding { Decimals, all_decimals }
 
@@ -73,6 +73,7 @@ fn job_table(jobs: [Job], gang: Outcome, independent: Outcome, decimals: Decimal
   aligned(rows)
 }
 
+// The rows of the "Core time" table.
 table Use {
   useful
   spinning
@@ -81,31 +82,28 @@ table Use {
   total
 }
 
-fn spent(outcome: Outcome, use: Use) -> CoreTime {
+fn spent(times: CoreTimes, use: Use) -> CoreTime {
   match use {
-    :useful => outcome.useful
-    :spinning => outcome.spinning
-    :switching => outcome.switching
-    :idle => outcome.idle
-    :total => outcome.cores * outcome.elapsed
+    :useful => times.useful
+    :spinning => times.spinning
+    :switching => times.switching
+    :idle => times.idle
+    :total => times.total()
   }
 }
 
-// Returns a time for each Use. A column has to add up as it's printed, so its four parts are
-// rounded together.
-fn rounded_column(outcome: Outcome, decimals: Decimals) -> [CoreTime; 5] {
-  claim result[0] + result[1] + result[2] + result[3] == result[Int(Use.total)]
-  claim rounding.is_nearest(result[Int(Use.total)], spent(outcome, :total), decimals)
+// A column has to add up as it's printed, so its four times are rounded together.
+fn rounded_column(outcome: Outcome, decimals: Decimals) -> CoreTimes {
+  claim result.useful + result.spinning + result.switching + result.idle == spent(result, :total)
+    and rounding.is_nearest(spent(result, :total), outcome.cores * outcome.elapsed, decimals)
 
   // Both schedulers do the same work, so how that prints mustn't depend on the rest of the column.
-  claim rounding.is_nearest(result[Int(Use.useful)], outcome.useful, decimals)
+  claim rounding.is_nearest(spent(result, :useful), outcome.times.useful, decimals)
   claim every use: Use {
-    rounding.is_close(result[Int(use)], spent(outcome, use), decimals)
+    rounding.is_close(spent(result, use), spent(outcome.times, use), decimals)
   }
 
-  exact = [outcome.useful, outcome.spinning, outcome.switching, outcome.idle]
-  parts = rounding.adding_up(exact, decimals)
-  [parts[0], parts[1], parts[2], parts[3], parts.sum()]
+  rounding.adding_up(outcome.times, decimals)
 }
 
 fn time_table(gang: Outcome, independent: Outcome, decimals: Decimals) -> Text {
@@ -115,10 +113,10 @@ fn time_table(gang: Outcome, independent: Outcome, decimals: Decimals) -> Text {
   for use in Use.all {
     rows.push([
       use.name,
-      seconds(gang_times[Int(use)], decimals),
-      share(gang, use),
-      seconds(independent_times[Int(use)], decimals),
-      share(independent, use),
+      seconds(spent(gang_times, use), decimals),
+      share(gang.times, use),
+      seconds(spent(independent_times, use), decimals),
+      share(independent.times, use),
     ])
   }
 
@@ -152,8 +150,8 @@ fn done_sooner(outcome: Outcome, rival: Outcome) -> Int {
   count
 }
 
-fn share(outcome: Outcome, use: Use) -> Text {
-  tenths = spent(outcome, use).mul_div(1000, spent(outcome, :total), :half_even)
+fn share(exact: CoreTimes, use: Use) -> Text {
+  tenths = spent(exact, use).mul_div(1000, exact.total(), :half_even)
     else panic("every job takes some time")
   "{tenths / 10}.{tenths % 10}%"
 }

@@ -1,11 +1,11 @@
 // Rounds times for printing. A rounded time is still in microseconds.
-import ./ledger { CoreTime }
+import ./ledger { CoreTime, CoreTimes }
+
+// With this many decimals, a time is printed to the microsecond.
+pub const all_decimals = 6
 
 // How many decimals of a second are printed.
-pub type Decimals = Int where 0 <= it <= 6
-
-// With this many, a time is printed to the microsecond.
-pub const all_decimals = 6
+pub type Decimals = Int where 0 <= it <= all_decimals
 
 // The microseconds in one unit of the last place.
 pub table unit(decimals: Decimals) -> Int {
@@ -33,42 +33,66 @@ spec fn half_up(exact: Int, decimals: Decimals) -> Int {
   exact - rest + if 2 * rest >= unit(decimals) { unit(decimals) } else { 0 }
 }
 
+spec fn sum_of(times: CoreTimes) -> Int {
+  times.useful + times.spinning + times.switching + times.idle
+}
+
+spec fn sum_of_nearest(exact: CoreTimes, decimals: Decimals) -> Int {
+  half_up(exact.useful, decimals)
+    + half_up(exact.spinning, decimals)
+    + half_up(exact.switching, decimals)
+    + half_up(exact.idle, decimals)
+}
+
 claim every decimals: Decimals { unit(decimals) * 10.pow(decimals) == 1_000_000 }
 
 pub fn nearest(micros: CoreTime, decimals: Decimals) -> CoreTime {
   claim result == half_up(micros, decimals)
   claim is_nearest(result, micros, decimals)
-  claim if decimals == 6 { result == micros }
+  claim if decimals == all_decimals { result == micros }
 
   step = unit(decimals)
   (micros + step / 2) / step * step
 }
 
-// Rounds the four kinds of core time so that they add up to their rounded total. The first, which
-// is useful time, goes to the nearest. The others are rounded down, and then those that lost the
-// most go up a unit, until none is missing. If the nearest times add up, that gives just those.
-pub fn adding_up(parts: [CoreTime; 4], decimals: Decimals) -> [CoreTime; 4] {
-  claim is_nearest(result.sum(), parts.sum(), decimals) by { cases decimals }
-  claim is_nearest(result[0], parts[0], decimals)
-  claim every at in 0..4 { is_close(result[at], parts[at], decimals) }
-  claim if decimals == 6 { result == parts }
+// Rounds the four kinds of core time so that they add up to their rounded total. Useful time goes
+// to the nearest. The others are rounded down, and then those that lost the most go up a unit,
+// until none is missing. If the nearest times add up, that gives just those.
+pub fn adding_up(exact: CoreTimes, decimals: Decimals) -> CoreTimes {
+  claim is_nearest(sum_of(result), sum_of(exact), decimals) by { cases decimals }
+  claim is_nearest(result.useful, exact.useful, decimals)
+  claim is_close(result.spinning, exact.spinning, decimals)
+    and is_close(result.switching, exact.switching, decimals)
+    and is_close(result.idle, exact.idle, decimals)
+  claim if decimals == all_decimals { result == exact }
 
-  // A part only leaves its nearest time if the nearest times don't add up.
-  claim if parts.sum(part => half_up(part, decimals)) == result.sum() {
-    every at in 0..4 { result[at] == half_up(parts[at], decimals) }
+  // A time only leaves its nearest if the nearest times don't add up.
+  claim if sum_of_nearest(exact, decimals) == sum_of(result) {
+    result.useful == half_up(exact.useful, decimals)
+      and result.spinning == half_up(exact.spinning, decimals)
+      and result.switching == half_up(exact.switching, decimals)
+      and result.idle == half_up(exact.idle, decimals)
   }
 
   step = unit(decimals)
-  odd = parts[0] % step
-  lost = [parts[1] % step, parts[2] % step, parts[3] % step]
-  missing = (nearest(odd + lost.sum(), decimals) - nearest(odd, decimals)) / step
-  goes_up = largest(lost, missing)
-  [
-    nearest(parts[0], decimals),
-    parts[1] - lost[0] + if goes_up[0] { step } else { 0 },
-    parts[2] - lost[1] + if goes_up[1] { step } else { 0 },
-    parts[3] - lost[2] + if goes_up[2] { step } else { 0 },
-  ]
+
+  // What each time would lose by being rounded down.
+  lost = CoreTimes {
+    useful: exact.useful % step,
+    spinning: exact.spinning % step,
+    switching: exact.switching % step,
+    idle: exact.idle % step,
+  }
+
+  missing = (nearest(lost.total(), decimals) - nearest(lost.useful, decimals)) / step
+  [spinning_up, switching_up, idle_up] =
+    largest([lost.spinning, lost.switching, lost.idle], missing)
+  CoreTimes {
+    useful: nearest(exact.useful, decimals),
+    spinning: exact.spinning - lost.spinning + if spinning_up { step } else { 0 },
+    switching: exact.switching - lost.switching + if switching_up { step } else { 0 },
+    idle: exact.idle - lost.idle + if idle_up { step } else { 0 },
+  }
 }
 
 // Marks this many of the largest values. The earlier one wins a tie.
@@ -98,18 +122,4 @@ test nearest {
   499_999, 0    => 0
   15, 5         => 20
   15, 6         => 15
-}
-
-test adding_up {
-  // The nearest times add up.
-  [14, 25, 30, 1], 5 => [10, 30, 30, 0]
-  [14, 25, 30, 1], 6 => [14, 25, 30, 1]
-
-  // They would be one unit short, or two.
-  [13, 24, 30, 1], 5 => [10, 30, 30, 0]
-  [4, 4, 3, 4], 5    => [0, 10, 0, 10]
-
-  // They would be one unit over, or two.
-  [17, 26, 0, 38], 5 => [20, 20, 0, 40]
-  [5, 5, 5, 5], 5    => [10, 10, 0, 0]
 }

@@ -17,7 +17,7 @@ fn figures(job: Job, switch: Micros) -> (Int, Int, Int, Int) {
   expect solo.run_until(end_of_time, entry => ledger.enter(entry)).barriers_left == 0
   outcome = ledger.close([job])
   expect outcome.elapsed == solo.finish
-  (outcome.elapsed, outcome.spinning, outcome.switching, outcome.jobs[0].sleeps)
+  (outcome.elapsed, outcome.times.spinning, outcome.times.switching, outcome.jobs[0].sleeps)
 }
 
 test "a fast thread sleeps at every barrier, and pays for a switch after all but the last" {

@@ -10,16 +10,17 @@ fn expect_times_add_up(world: World) {
   with_tool(() => {
     printed = report_on(world)
     job_lines = List.filled_by(world.jobs.size, at => times_of(printed, "job{at}"))
-    expect job_lines.map(times => (times[0], times[1]))
+    expect job_lines.map(line => (line[0], line[1]))
       == world.jobs.map(job => (Int(job.arrival), job.barriers * job.slowest))
 
     for column, outcome in outcomes {
-      finishes = job_lines.map(times => times[2 + column])
+      finishes = job_lines.map(line => line[2 + column])
       expect finishes == outcome.jobs.map(job => Int(job.finish))
-      expect job_lines.map(times => times[4 + column]) == outcome.jobs.map(job => Int(job.spinning))
+      expect job_lines.map(line => line[4 + column]) == outcome.jobs.map(job => Int(job.spinning))
 
       kinds = kinds_of_time.map(use => times_of(printed, use)[column])
-      expect kinds == [outcome.useful, outcome.spinning, outcome.switching, outcome.idle]
+      times = outcome.times
+      expect kinds == [times.useful, times.spinning, times.switching, times.idle]
 
       last_finish = times_of(printed, "Last finish")[column]
       expect finishes.max() == last_finish
