@@ -1,9 +1,8 @@
 // The analysts' jobs, and the lines that describe them: NAME THREADS ARRIVAL BARRIERS WORK, which
 // may be followed by spin=TIME or spin=forever.
-import cli
-import time
 import ./machine { Micros, end_of_time }
 import ./masks { CoreCount }
+import ./times
 
 // Each thread computes and then waits at a barrier for the others, and the job finishes when they
 // have all reached the last one. `fastest` and `slowest` are the least and the most that a thread
@@ -99,7 +98,7 @@ pub fn parse_line(line: [u8], cores: CoreCount, default_limit: Micros? = none) -
 
   threads = parse_count(threads_text) else fail Problem.bad_threads
   if threads > cores { fail Problem.too_wide }
-  arrival = parse_time(arrival_text) else fail Problem.bad_arrival
+  arrival = times.parse(arrival_text, :rounded_down) else fail Problem.bad_arrival
   barriers = parse_count(barriers_text) else fail Problem.bad_barriers
   (fastest, slowest) = parse_work(work_text)
   if barriers > end_of_time / slowest { fail Problem.too_long }
@@ -109,9 +108,7 @@ pub fn parse_line(line: [u8], cores: CoreCount, default_limit: Micros? = none) -
 fn parse_spin_limit(field: Str) -> Micros? {
   text = field.strip_prefix("spin=") else fail Problem.extra_field
   if text == "forever" { return none }
-  limit = parse_time(text) else fail Problem.bad_spin
-  if not is_whole_micros(text) { fail Problem.spin_fraction }
-  limit
+  parse_exact_time(text, :bad_spin, :spin_fraction)
 }
 
 fn parse_count(text: Str) -> Int? {
@@ -119,41 +116,22 @@ fn parse_count(text: Str) -> Int? {
   if count >= 1 { count } else { none }
 }
 
-// Rounds down to a microsecond. A point after a unit is a mistyped range, as in 1ms.1500us, and not
-// a fraction to be added on.
-fn parse_time(text: Str) -> Micros? {
-  for at in 1..text.size {
-    if text[at] == '.' and text[at - 1].is_letter() { return none }
+fn parse_work(text: Str) -> (Micros, Micros) {
+  if times.has_stray_dot(text) { fail Problem.bad_work }
+  (low, high) = text.cut_text("..")
+  fastest = parse_exact_time(low, :bad_work, :work_fraction)
+  slowest = if high is some(top) {
+    parse_exact_time(top, :bad_work, :work_fraction)
+  } else {
+    fastest
   }
 
-  Micros.of((try time.parse_duration(text)).micros())
-}
-
-data TimeOperand { time: Duration }
-
-TimeOperand is cli.Cli { time as "TIME" }
-
-// Says whether `parse_time` loses nothing of a time. The time module drops what's finer than a
-// nanosecond without a trace, so this asks the options' reader, which refuses any fraction.
-fn is_whole_micros(text: Str) -> Bool {
-  // That reader is slow, and only decimals or nanoseconds can make a fraction.
-  if not text.has('.') and not text.has('n') { return true }
-  _ = cli.parse<TimeOperand>("gang", ["--", text]) catch _ { return false }
-  true
-}
-
-fn parse_work(text: Str) -> (Micros, Micros) {
-  // The third dot would pass for a decimal point.
-  if text.contains("...") { fail Problem.bad_work }
-  (low, high) = text.cut_text("..")
-  fastest = parse_work_time(low)
-  slowest = if high is some(top) { parse_work_time(top) } else { fastest }
   if not (1 <= fastest <= slowest) { fail Problem.bad_work }
   (fastest, slowest)
 }
 
-fn parse_work_time(text: Str) -> Micros {
-  work = parse_time(text) else fail Problem.bad_work
-  if not is_whole_micros(text) { fail Problem.work_fraction }
-  work
+// Fails with `fraction` if all that's wrong with the time is that it isn't whole microseconds.
+fn parse_exact_time(text: Str, bad_time: Problem, fraction: Problem) -> Micros {
+  if times.parse(text, :exact) is some(micros) { return micros }
+  fail if times.parse(text, :rounded_down) is none { bad_time } else { fraction }
 }

@@ -81,6 +81,15 @@ test "a range with three dots isn't read as ending in a fraction" {
   expect parse_line("a 2 0s 1 100us...2ms", 8) fails :bad_work
 }
 
+test "three dots are reported first, and a range's other mistakes from left to right" {
+  expect parse_line("a 2 0s 1 {each("1500ns...2ms", "1500ns..2ms...3ms")}", 8) fails :bad_work
+  expect parse_line(
+    "a 2 0s 1 1500ns..{each("1ms.5us", "2ms..3ms", "soon")}",
+    8,
+  ) fails :work_fraction
+  expect parse_line("a 2 0s 1 {each("1ms.5us", "soon", "1001y1ns")}..1500ns", 8) fails :bad_work
+}
+
 // Writes the time in any unit, with a fraction if it needs one.
 fn written(micros: Int, edit rng: random.Rng) -> Text {
   (unit, places) = [("us", 0), ("ms", 3), ("s", 6)][rng.below(3)]
