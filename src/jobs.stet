@@ -82,7 +82,7 @@ pub table Problem | message: LogLine {
 
 // Returns none for a line that's blank, or has only a comment. The job has `default_limit` as its
 // spin limit, unless the line gives its own.
-pub fn parse_line(line: [u8], cores: CoreCount, default_limit: Micros? = none) -> Job? {
+pub fn parse_line(line: [u8], cores: CoreCount, default_limit: Micros?) -> Job? {
   claim if succeeds and result is some(job) { job.threads <= cores }
 
   text = line.cut('#').0.utf8() else fail Problem.not_utf8

@@ -1,9 +1,12 @@
 import random
 
-fn parsed(line: Str) -> Job { parse_line(line, 8) else panic("the line has no job") }
+// Reads a line as the command would with 8 cores, and no --spin.
+fn read_line(line: [u8]) -> Job? { parse_line(line, 8, none) }
+
+fn parsed(line: Str) -> Job { read_line(line) else panic("the line has no job") }
 
 test "a line gives a job, with its times in microseconds" {
-  expect parse_line(" pitching\t8  1.5s 5000 250us..2ms  # nightly", 8) == Job {
+  expect read_line(" pitching\t8  1.5s 5000 250us..2ms  # nightly") == Job {
     name: "pitching",
     threads: 8,
     arrival: 1_500_000,
@@ -19,24 +22,24 @@ test "a line gives a job, with its times in microseconds" {
 }
 
 test "blank lines and comments hold no job" {
-  expect parse_line(each("", " \t", "# a 1 0s 1 1ms"), 8) is none
+  expect read_line(each("", " \t", "# a 1 0s 1 1ms")) is none
 }
 
 test "each mistake is named" {
-  expect parse_line([0xff], 8) fails :not_utf8
-  expect parse_line("a 1 0s 1", 8) fails :bad_fields
-  expect parse_line("a b 1 0s 1 1ms", 8) fails :extra_field
-  expect parse_line("a 9 0s 1 1ms", 8) fails :too_wide
+  expect read_line([0xff]) fails :not_utf8
+  expect read_line("a 1 0s 1") fails :bad_fields
+  expect read_line("a b 1 0s 1 1ms") fails :extra_field
+  expect read_line("a 9 0s 1 1ms") fails :too_wide
 }
 
 test "a count is a whole number from 1 up" {
   count = each("0", "-1", "1.5", "many")
-  expect parse_line("a {count} 0s 1 1ms", 8) fails :bad_threads
-  expect parse_line("a 1 0s {count} 1ms", 8) fails :bad_barriers
+  expect read_line("a {count} 0s 1 1ms") fails :bad_threads
+  expect read_line("a 1 0s {count} 1ms") fails :bad_barriers
 }
 
 test "an arrival has a unit, and is on the clock" {
-  expect parse_line("a 1 {each("-1s", "5", "1001y")} 1 1ms", 8) fails :bad_arrival
+  expect read_line("a 1 {each("-1s", "5", "1001y")} 1 1ms") fails :bad_arrival
 }
 
 test "a line's own spin limit overrides the default" {
@@ -55,39 +58,36 @@ test "a line's own spin limit overrides the default" {
 }
 
 test "a spin limit has the form and range of an arrival, but isn't rounded" {
-  expect parse_line("a 1 0s 1 1ms spin={each("999ns", "1500ns", "0.5ns")}", 8) fails :spin_fraction
+  expect read_line("a 1 0s 1 1ms spin={each("999ns", "1500ns", "0.5ns")}") fails :spin_fraction
   for good in ["0", "2000ns", ".5ms", "1h30m", "1000y"] {
     job = parsed("a 1 {good} 1 1ms spin={good}")
     expect job.spin_limit == job.arrival
   }
 
   for bad in ["", "-1s", "5", "1000y1us", "1ms..2ms", "1ms.1500us", "soon", "Forever"] {
-    expect parse_line("a 1 0s 1 1ms spin={bad}", 8) fails :bad_spin
+    expect read_line("a 1 0s 1 1ms spin={bad}") fails :bad_spin
   }
 }
 
 test "any other sixth field is refused, and so is a seventh" {
   ending = each("1ms", "forever", "spin", "Spin=1ms", "spin= 1ms", "spin=1ms spin=1ms")
-  expect parse_line("a 1 0s 1 1ms {ending}", 8) fails :extra_field
+  expect read_line("a 1 0s 1 1ms {ending}") fails :extra_field
 }
 
 test "work is more than nothing, and its range rises" {
   work = each("0s", "0s..1ms", "2ms..1ms", "1ms..", "..1ms", "1001y")
-  expect parse_line("a 1 0s 1 {work}", 8) fails :bad_work
-  expect parse_line("a 1 0s 1 999ns", 8) fails :work_fraction
+  expect read_line("a 1 0s 1 {work}") fails :bad_work
+  expect read_line("a 1 0s 1 999ns") fails :work_fraction
 }
 
 test "a range with three dots isn't read as ending in a fraction" {
-  expect parse_line("a 2 0s 1 100us...2ms", 8) fails :bad_work
+  expect read_line("a 2 0s 1 100us...2ms") fails :bad_work
 }
 
 test "three dots are reported first, and a range's other mistakes from left to right" {
-  expect parse_line("a 2 0s 1 {each("1500ns...2ms", "1500ns..2ms...3ms")}", 8) fails :bad_work
-  expect parse_line(
-    "a 2 0s 1 1500ns..{each("1ms.5us", "2ms..3ms", "soon")}",
-    8,
-  ) fails :work_fraction
-  expect parse_line("a 2 0s 1 {each("1ms.5us", "soon", "1001y1ns")}..1500ns", 8) fails :bad_work
+  expect read_line("a 2 0s 1 {each("1500ns...2ms", "1500ns..2ms...3ms")}") fails :bad_work
+  expect read_line("a 2 0s 1 1500ns..{each("1ms.5us", "2ms..3ms", "soon")}") fails :work_fraction
+  expect read_line("a 2 0s 1 {each("1ms.5us", "soon", "1001y1ns")}..1500ns") fails :bad_work
 }
 
 // Writes the time in any unit, with a fraction if it needs one.
@@ -103,12 +103,12 @@ test "two times with dots between them are read as those times, or else refused"
   (low, high) = (written(times[0], edit rng), written(times[1], edit rng))
   for dots in 1..=4 {
     range = "{low}{".".repeat(dots)}{high}"
-    expect parse_line("a 2 {range} 1 1ms", 8) fails :bad_arrival
+    expect read_line("a 2 {range} 1 1ms") fails :bad_arrival
     if dots == 2 {
       job = parsed("a 2 0s 1 {range}")
       expect (job.fastest, job.slowest) == (times[0], times[1])
     } else {
-      expect parse_line("a 2 0s 1 {range}", 8) fails :bad_work
+      expect read_line("a 2 0s 1 {range}") fails :bad_work
     }
   }
 }
@@ -150,13 +150,13 @@ test "WORK and a spin limit are read exactly as written, or else refused" (seed:
 }
 
 fn complaint(line: Str) -> Text {
-  _ = parse_line(line, 8) catch problem { return "{problem.message}" }
+  _ = read_line(line) catch problem { return "{problem.message}" }
   "none"
 }
 
 test "a job can be as long as the clock, and no longer" {
   expect parsed("a 8 0s 1000 1y").total_work() == 8 * end_of_time
-  expect parse_line("a 1 0s {each(1001, Int.max_value())} 1y", 8) fails :too_long
+  expect read_line("a 1 0s {each(1001, Int.max_value())} 1y") fails :too_long
 }
 
 test "a range of work is spread evenly over the threads" {

@@ -67,12 +67,7 @@ fn print(text: Str) {
   io.write_stdout(text) catch cause { fail LostOutput { cause } }
 }
 
-fn gang_outcome(
-  machine: Machine,
-  given: [Job],
-  draws_matrix: Bool,
-  decimals: Decimals = all_decimals,
-) -> Outcome {
+fn gang_outcome(machine: Machine, given: [Job], draws_matrix: Bool, decimals: Decimals) -> Outcome {
   claim if succeeds {
     result.cores == machine.cores and result.jobs.size == given.size
   }
