@@ -4,8 +4,7 @@ import ./jobs { Job }
 import ./machine { Micros }
 import ./masks { CoreCount, Mask }
 import ./matrix { Matrix }
-import ./report { seconds }
-import ./rounding { Decimals }
+import ./rounding { Decimals, seconds }
 import ./row { Row }
 
 // The rows are in the order of their turns. A job is drawn with # in its own row, and with + where

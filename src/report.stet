@@ -5,7 +5,7 @@ import unicode { Align }
 import ./jobs { Job }
 import ./ledger { CoreTime, CoreTimes, Outcome }
 import ./machine { Machine, Micros }
-import ./rounding { Decimals, all_decimals }
+import ./rounding { Decimals, all_decimals, seconds }
 
 pub fn report(
   machine: Machine,
@@ -162,25 +162,4 @@ fn aligned(rows: [List<Text>]) -> Text {
   unicode.format_table(rows, sides)
 }
 
-pub fn seconds(micros: CoreTime, decimals: Decimals) -> Text {
-  rounded = rounding.nearest(micros, decimals)
-  whole = rounded / 1_000_000
-  fraction = rounded % 1_000_000 / rounding.unit(decimals)
-  if decimals == 0 { "{whole}" } else { "{whole}.{fraction.zero_pad(decimals)}" }
-}
-
 fn short(micros: Micros) -> Text { time.format_duration(micros * 1us) }
-
-test seconds {
-  0, 6             => "0.000000"
-  1_050, 6         => "0.001050"
-  3_600_000_001, 6 => "3600.000001"
-  1_055, 5         => "0.00106"
-  1_050, 4         => "0.0011"
-  1_050, 3         => "0.001"
-  1_050, 2         => "0.00"
-  23_250_000, 1    => "23.3"
-  9_960_000, 1     => "10.0"
-  2_500_000, 0     => "3"
-  499_999, 0       => "0"
-}

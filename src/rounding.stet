@@ -1,4 +1,4 @@
-// Rounds times for printing. A rounded time is still in microseconds.
+// Rounds times and writes them out. Until it's written, a rounded time is still in microseconds.
 import ./ledger { CoreTime, CoreTimes }
 
 // With this many decimals, a time is printed to the microsecond.
@@ -53,6 +53,14 @@ pub fn nearest(micros: CoreTime, decimals: Decimals) -> CoreTime {
 
   step = unit(decimals)
   (micros + step / 2) / step * step
+}
+
+// Writes the nearest time in seconds, with exactly this many decimals.
+pub fn seconds(micros: CoreTime, decimals: Decimals) -> Text {
+  rounded = nearest(micros, decimals)
+  whole = rounded / 1_000_000
+  fraction = rounded % 1_000_000 / unit(decimals)
+  if decimals == 0 { "{whole}" } else { "{whole}.{fraction.zero_pad(decimals)}" }
 }
 
 // Rounds the four kinds of core time so that they add up to their rounded total. Useful time goes
@@ -122,4 +130,18 @@ test nearest {
   499_999, 0    => 0
   15, 5         => 20
   15, 6         => 15
+}
+
+test seconds {
+  0, 6             => "0.000000"
+  1_050, 6         => "0.001050"
+  3_600_000_001, 6 => "3600.000001"
+  1_055, 5         => "0.00106"
+  1_050, 4         => "0.0011"
+  1_050, 3         => "0.001"
+  1_050, 2         => "0.00"
+  23_250_000, 1    => "23.3"
+  9_960_000, 1     => "10.0"
+  2_500_000, 0     => "3"
+  499_999, 0       => "0"
 }
