@@ -159,11 +159,11 @@ pub fn Ledger.book_cycle(edit self, cycle: Cycle) {
 
 // Books copies of a stint in time that was taken to be idle.
 fn Ledger.book_in_gap(edit self, stint: Stint, copies: Int) {
-  threads = copies * stint.cores.count_ones()
-  @idle -= threads * (stint.until - stint.from)
-  @switching += threads * (stint.starts - stint.from)
-  @accounts[stint.job].running += threads * (stint.until - stint.starts)
-  if stint.ends_in_sleep { @accounts[stint.job].sleeps += threads }
+  core_stints = copies * stint.cores.count_ones()  // one for each core of each copy
+  @idle -= core_stints * (stint.until - stint.from)
+  @switching += core_stints * (stint.starts - stint.from)
+  @accounts[stint.job].running += core_stints * (stint.until - stint.starts)
+  if stint.ends_in_sleep { @accounts[stint.job].sleeps += core_stints }
 }
 
 spec fn switching_in(stints: [Stint], laps: Int) -> Int {
