@@ -36,12 +36,10 @@ Input
 Both schedulers
 - A job's threads take the least loaded cores on offer, and the lower core wins a tie. The slowest
   thread is on the highest of them. A sleeper still counts in its core's load.
-- A thread never changes cores, even if that leaves some idle.
 - A core pays for a switch whenever it starts a thread that it wasn't just running, even if it was
   idle. So a sleeper always pays for one when it next starts.
 - A job finishes when its last thread reaches the last barrier. Until then the others wait, as at
   any barrier.
-- The machine's total runs from time 0 to that scheduler's last finish, so the two totals can differ.
 
 Gang scheduling
 - The matrix only changes between turns. A job that arrives during a turn waits for its end, and the

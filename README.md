@@ -1,8 +1,20 @@
 # gang
 
-Simulates gang scheduling, in which all the threads of a job take their turns together, and compares
-it with letting each core schedule its own threads. It shows when each job would finish, and how much
-time its threads would waste spinning at barriers.
+This command helps you choose how a shared machine should schedule jobs that have many threads. You
+describe the jobs, and it simulates two schedulers and reports when each job would finish under each.
+
+It's meant for jobs whose threads often meet at a *barrier*, which is a point where each thread has to
+wait until all the others have reached it. A waiting thread *spins*, which means that it keeps its core
+busy and gets nothing done.
+
+- **Gang scheduling** starts and stops all of a job's threads together, so none spins for a partner
+  that isn't running.
+- **Independent scheduling** lets each core take turns among its own threads, whatever the other cores
+  are doing.
+
+## Running it
+The file season.jobs describes a busy morning for a baseball league's analysts. From this folder, build
+the command and run it on that file:
 
     stet build
     tmp/main season.jobs
@@ -33,34 +45,34 @@ Mean turnaround   23.915083    41.251728
 Jobs done sooner          6            0
 ```
 
-A job's turnaround runs from its arrival to its finish.
+## Reading the report
+The first table has a line for each job. **Needs alone** is how long the job would take if it had the
+machine to itself, and lost no time in getting on its cores. A **finish** is counted from time 0, and
+**spinning** is added up over the job's threads. Even a gang spins, if some of its threads have less to
+do than others.
 
-Those threads spin for as long as it takes. Many real models spin briefly and then sleep, which
-closes most of the gap on the same morning:
+The second table divides all of the cores' time into four kinds:
+- **Useful** time is spent on the jobs' own work, so it's the same under both schedulers.
+- **Spinning** is spent waiting at barriers.
+- **Switching** is what a core loses when it changes from one thread to another.
+- **Idle** time is when a core has no thread on it.
+
+They add up to the total, which is the number of cores times that scheduler's last finish.
+
+The third table sums up. A job's **turnaround** runs from its arrival to its finish, and **Jobs done
+sooner** counts the jobs that finish earlier under that scheduler than under the other. Here, gang
+scheduling is sooner for all six, since independent scheduling spends over half of its time spinning.
+
+## Letting threads sleep
+Those threads spin for as long as it takes. Many real models spin briefly and then *sleep*, which frees
+the core until the barrier opens. `--spin` sets that limit, and the report then also shows each job's
+limit and how many times its threads slept. Threads only sleep under independent scheduling.
 
     tmp/main season.jobs --spin 100us
 
+That closes most of the gap on the same morning, and the report now ends like this:
+
 ```text
-6 jobs on 16 cores. A turn is 10ms, and a switch takes 100µs.
-Times are in seconds. Spinning and core time are added up over the cores.
-Under independent scheduling, a thread sleeps once it has spun for its job's limit.
-
-                                     Needs       Gang  Independent      Gang  Independent      Spin  Independent
-Job           Threads   Arrives      alone     finish       finish  spinning     spinning     limit       sleeps
-playoff-odds       16  0.000000   8.000000  23.240900    27.571558  6.420000     5.915127  0.000100        58426
-pitching           10  0.000000  12.000000  31.303200    35.062111  6.048000     8.630574  0.000100        58821
-bullpen             6  0.000000   6.000000  14.160600    19.077800  0.000000     1.188466  0.000100        10404
-fielding            8  2.000000  10.000000  29.292000    18.362745  8.006000     1.389262  0.000100        13643
-baserunning         4  5.000000  10.000000  31.292000    30.416825  0.000000     2.107713  0.000100        19601
-scouting            1  5.000000  12.000000  26.201800    26.015086  0.000000     0.000000  0.000100            0
-
-Core time        Gang          Independent
-useful     395.526000   79.0%   395.526000   70.5%
-spinning    20.474000    4.1%    19.231142    3.4%
-switching    4.084100    0.8%    17.787200    3.2%
-idle        80.767100   16.1%   128.449434   22.9%
-total      500.851200  100.0%   560.993776  100.0%
-
                        Gang  Independent
 Last finish       31.303200    35.062111
 Mean turnaround   23.915083    24.084354
@@ -72,47 +84,46 @@ arrive together are taken in the order given. Swap the last two, which both arri
 scheduling is no longer ahead on mean turnaround, by 23.9 s to 24.1 s, but behind, by 25.1 s to 21.3 s.
 So try such lines in other orders before you choose a scheduler.
 
-## Jobs
-Give a file, or standard input, with a line for each job. `#` begins a comment.
+## Describing your own jobs
+Give the command a file, or standard input, with a line for each job. `#` begins a comment.
 
     # NAME     THREADS  ARRIVAL  BARRIERS  WORK
     pitching   10       0s       12000     900us..1ms
     bullpen    6        1.5s     3000      2ms         spin=50us
 
 Each thread computes for WORK and then waits at a barrier for the others, BARRIERS times over. A
-range spreads the threads evenly from the fastest to the slowest. Times are written like `250us`,
-`1.5s` or `1h30m`. A line may end in `spin=TIME` or `spin=forever`, which overrides `--spin`.
+range spreads the threads evenly from the fastest to the slowest. A line may end in `spin=TIME` or
+`spin=forever`, which overrides `--spin`.
 
-WORK, at both ends of its range, and `spin=` have to be whole microseconds, as the options' times do.
-So `2000ns` and `0.003ms` are fine, and `1900ns` is refused, as is any fraction, however small. ARRIVAL
-is rounded down to a microsecond, since what it loses is lost only once.
+Times are written like `250us`, `1.5s` or `1h30m`. ARRIVAL is rounded down to a microsecond. Every other
+time has to be whole microseconds, so `2000ns` and `0.003ms` are fine, and `1900ns` is refused.
 
-| Option | | Default |
+| Option | What it does | Default |
 |-|-|-|
-| `-c`, `--cores N` | How many cores the machine has, from 1 to 64 | 16 |
-| `-q`, `--quantum TIME` | How long a turn is | 10ms |
-| `-s`, `--switch TIME` | How much of a turn a core loses if it changes threads | 100us |
-| `--spin TIME` | How long a thread spins at a barrier before it sleeps, from 0s to 1,000 years | forever |
-| `-m`, `--matrix` | Draw the matrix each time that it changes | |
-| `-d`, `--decimals N` | How many decimals a time is printed with, from 0 to 6 | 6 |
+| `-c`, `--cores N` | Sets how many cores the machine has, from 1 to 64 | 16 |
+| `-q`, `--quantum TIME` | Sets how long a turn is | 10ms |
+| `-s`, `--switch TIME` | Sets how much of a turn a core loses if it changes threads | 100us |
+| `--spin TIME` | Sets how long a thread spins at a barrier before it sleeps, from 0s to 1,000 years | forever |
+| `-m`, `--matrix` | Draws gang scheduling's matrix each time that it changes | |
+| `-d`, `--decimals N` | Sets how many decimals a time is printed with, from 0 to 6 | 6 |
 
-A time is rounded to the nearest, and a half goes up. But a "Core time" column always adds up to its
-total, so where the nearest times wouldn't, one or two of spinning, switching and idle are rounded the
-other way. The two useful times always print alike. The heading and the spin limits aren't rounded.
+A printed time is rounded to the nearest, and a half goes up. But a "Core time" column always adds up,
+so where the nearest times wouldn't, one or two of spinning, switching and idle are rounded the other
+way. The heading and the spin limits aren't rounded.
 
-It exits with 1 for a mistake in the jobs, 2 for a wrong option or a file that can't be read, and 3
-if the report couldn't be written.
+The command exits with 1 for a mistake in the jobs, 2 for a wrong option or a file that can't be read,
+and 3 if the report couldn't be written.
 
-Jobs that wouldn't finish within 1,000 years count as a mistake. Once every line has been read, they're
-refused at once, with nothing on standard output, if a job's arrival plus its "Needs alone" is more
-than that. So they are if threads times "Needs alone", added up over the jobs, is more than the cores
-times 1,000 years. Any other run that outlasts the clock is only refused on reaching its end, which can
-take a day or more.
+Jobs that wouldn't finish within 1,000 years, under either scheduler, count as a mistake. Once every
+line has been read, they're refused at once, with nothing on standard output, if a job's arrival plus
+its "Needs alone" is more than that. So they are if threads times "Needs alone", added up over the jobs,
+is more than the cores times 1,000 years. Any other such run is only refused when it has simulated the
+1,000 years, which can take a day or more.
 
-## The two schedulers
-**Gang scheduling** keeps a matrix, with a column for each core and a row for each turn. A job goes
-in the fullest row that has room. Rows merge once they have no core in common, and a job also runs
-in another row's turn if its cores are free there. `tmp/main season.jobs --matrix` draws such a job
+## How the schedulers work
+Gang scheduling keeps a matrix, with a column for each core and a row for each turn. A job goes in the
+fullest row that has room, and rows merge once they have no core in common. A job also fills a hole in
+another row's turn if all of its cores are free there. `tmp/main season.jobs --matrix` draws such a job
 with `+`:
 
 ```text
@@ -124,115 +135,65 @@ At 2.000000
          ..........++++++  bullpen
 ```
 
-**Independent scheduling** puts a job's threads on the least loaded cores, and each core then takes
-turns among its threads by its own timer. A thread that has spun at one barrier for its job's limit
-sleeps, which frees its core. When the barrier opens, it joins the back of that core's queue. Under
-gang scheduling nobody sleeps. NOTES.md has the finer rules of both.
+Independent scheduling puts a job's threads on the least loaded cores, and each core then takes turns
+among its threads by its own timer. When a sleeping thread's barrier opens, it joins the back of its
+core's queue. NOTES.md has the finer rules of both schedulers.
+
+## Three results that may surprise you
+**Threads never change cores, so two jobs can take turns on the same cores while others sit idle.**
+Here, b and d are done after 2 s, but a and c go on sharing eight of the 16 cores. They finish at 121 s
+under both schedulers, though each needs only 60 s.
+
+    printf 'a 8 0s 1 60s\nb 8 0s 1 1s\nc 8 0s 1 60s\nd 8 0s 1 1s\n' | tmp/main --matrix -d 1
+
+**The total runs from time 0, so the time before the first arrival counts as idle.** This job fills the
+machine for its whole hour, but it arrives at 9h, so the report says 10% useful and 90% idle. To avoid
+that, count the arrivals from the first one.
+
+    echo 'a 16 9h 1 1h' | tmp/main -d 0
+
+**With a spin limit below the switch, one short job can leave another sleeping at every barrier for the
+rest of its run.** A thread that wakes has to pay for a switch, and its partners give up and sleep before
+it catches up. By itself, a never sleeps, and finishes at 100 s. Once b has disturbed it, it sleeps
+792,015 times under independent scheduling, and finishes at 109.9 s.
+
+    printf 'a 16 0s 100000 1ms\nb 16 1s 1 1ms\n' | tmp/main --spin 50us
 
 ## How long a run takes
-A run's time depends on how many turns there are. An hour of a crowded 64-core machine takes about
-three seconds, and a day of one job alone about one. Those are simulated hours: independent scheduling
-can stretch four one-minute jobs with a barrier every 10us over 15 hours. Time also grows with the
-square of the number of jobs that wait at once, so 10,000 of them can take 40 seconds.
+A simulated hour of a crowded 64-core machine takes about three seconds, and a day of one job about one.
+The time grows with the number of turns, and with the square of the number of jobs that wait at once.
 
-While a job has its cores to itself, it's about as quick as if it never slept, and its figures are
-still exact. That holds whatever runs on the other cores, and once the jobs that shared its cores have
-finished. These were measured on 64 cores:
+Sleeping adds next to nothing while a job has its cores to itself. While it shares any of them, even with
+a thread that's asleep, a million sleeps take from 0.1 to 1.5 seconds. So that crowded hour takes about
+20 seconds with `--spin 100us`, and a crowded day with a barrier every 100us could take hours.
 
-| Jobs with cores of their own | Limit | Sleeps | Time |
-|-|-|-:|-:|
-| Eight hours of `a 32 0s 28800000 500us..1ms` | 100us | 634 million | 0.3 s |
-| A working day of 200 shorter ones, of 2 to 32 threads | 100us | 1.2 billion | 0.4 s |
-| `a 64 0s 864000000 90us..100us`, disturbed by `b 64 1s 10 1ms` | 10us | 28 billion | 1 s |
-| `a 2 0s 10000000 100us..1ms`, beside 62 one-thread jobs of three hours | 10us | 10 million | 0.5 s |
+## What's proved, and what's only tested
+These are **proved** for every run that reaches its end:
+- Under gang scheduling, a job's threads start and stop together, and no core serves two at once. No
+  job runs before it arrives, and each runs for exactly as long as its slowest thread needs.
+- Every occupied row gets a turn in each rotation, whatever arrives, finishes or merges. A job loses one
+  switch at most, and then keeps its cores for the rest of the turn, unless it finishes first.
+- A job is in just one row at every turn from its arrival to its finish. No row is empty, no two rows
+  could merge, and no waiting job would fit, on its own cores, in a turn's holes.
+- Under both schedulers, each turn and sleep that's recorded counts in full for its own job, and the
+  four kinds of core time add up exactly to the total.
+- A rounded time is the nearest, except that spinning, switching or idle may be off by less than one in
+  its last place where a column needs that to add up. A rounded column always does add up.
+- For a job that shares a core, a thread is due to sleep just when it has spun for its limit, and doesn't
+  fall asleep once its barrier is due to open. Finding when it opens, and acting on time, are only tested.
 
-While a job shares any of its cores, even with a thread that's asleep, each of its sleeps is
-simulated. So the run takes longer the more barriers it has, and the more jobs are on the cores at
-once. A million such sleeps took from 0.1 to 1.5 seconds in these runs, all but the first on 64 cores:
+The proofs don't rule out a crash. Three more rules are **checked on every run**, which would crash and
+print no report if one were broken. No core is given two threads at once, no job finishes having run for
+less than its work, and no job that shares a core passes a barrier with a thread left asleep.
 
-| Jobs that share cores | Limit | Sleeps | Time |
-|-|-|-:|-:|
-| The sample morning | 100us | 161,000 | 0.03 s |
-| Two of `a 64 0s 100000 100us..1ms` | 10us | 13 million | 2.5 s |
-| Two of `a 2 0s 5000000 100us..1ms` on the same cores, beside 62 one-thread jobs | 10us | 10 million | 15 s |
-| A crowded hour: eight of 8 to 64 threads, each with 600,000 barriers 1ms apart | 100us | 153 million | 18 s |
+Everything else is **only tested**:
+- Which row and cores a job gets, when a core pays for a switch, and the rest of independent scheduling
+  are only tested, and so every finishing time is too. Both schedulers are compared with a model that
+  steps one microsecond at a time (src/model.tests).
+- An audit replays longer runs (src/audit.tests). It checks that no thread passes a barrier early, and
+  that threads sleep and wake on time. Another test checks that a gang never spins for an absent partner.
+- Reading the jobs and options, spreading a range of work, refusing runs of over 1,000 years, and working
+  out the shares and the third table are only tested. So is passing the right figures from the schedulers
+  to the accounts, and printing them (src/command).
 
-At that rate, a day of two 64-thread jobs that sleep at a barrier every 100us would take hours.
-
-## What's proved
-**The matrix,** after every change to it (src/matrix.stet and src/row.stet):
-- A job is in one row only, on cores that the machine has. No two jobs of a row share a core.
-- No row is empty, and no two rows could merge.
-- A job that's taken out is gone. No arrival, finish or merge drops another job, or moves it back.
-
-**A whole run of gang scheduling,** by the loop that the command runs (src/gang.stet, with the rules
-in src/history.stet):
-- A job that runs in a turn has arrived, and its threads start and stop together, on a core each.
-- No core serves two threads at once.
-- A job is in the matrix at every turn that begins between its arrival and its finish, and at no other.
-- Every occupied row gets a turn in each rotation: a job with n rows ahead of its own waits n turns at
-  most, whatever arrives, finishes or merges meanwhile. No turn is longer than the quantum.
-- A job that runs in a turn loses one switch at most, and then keeps its cores for the rest of the
-  quantum, unless it finishes first.
-- No waiting job would fit, on its own cores, in the holes that a turn leaves.
-- Every job finishes, having run for exactly as long as its slowest thread needs.
-
-**The accounts,** under both schedulers (src/ledger.stet and src/main.stet):
-- Useful, spinning, switching and idle time add up exactly to the machine's number of cores times the
-  last job's finish.
-- Each turn that a scheduler records counts in full, as switching or as its own job's running time.
-  Each sleep that it records counts once, for its own job. If it records turns as repeating, they and
-  their sleeps count once for each repeat.
-- A job's finish is the end of its last recorded turn. Its useful time is its threads' work, and the
-  rest of its running time is spinning.
-
-**Two steps of sleeping,** for a job that shares a core under independent scheduling (src/team.stet):
-- A running thread works until it reaches its barrier, and only then spins. It's due to sleep just
-  when it has spun for its limit. That it does sleep then is only tested.
-- No thread falls asleep once its barrier is due to open. Finding that time is only tested.
-
-**Rounding,** to any number of decimals (src/rounding.stet and src/report.stet):
-- Rounding a single time gives the nearest, and a half goes up.
-- In a "Core time" column, useful time and the total are the nearest, and the four rounded times add
-  up to that total. Each is less than one unit of its last place from the exact time, and is the
-  nearest if the nearest times add up.
-- Rounding to six decimals changes no time.
-
-**Where the proofs stop.** They cover runs that reach their end. They don't rule out a crash, or a
-run that's wrongly refused as longer than 1,000 years. Nothing is proved about when independent
-scheduling runs, stops or wakes a thread. The schedulers, the accounts and rounding are proved apart
-from one another, so it's only tested that the right figures pass between them and into the report.
-
-**Checked on every run,** so that the command would crash and print no report if one were broken:
-- No core is given two threads at the same moment.
-- No job finishes with its threads having run, in all, for less than their work.
-- Under independent scheduling, no job that shares a core carries on past a barrier with one of its
-  threads left asleep.
-
-**Only tested:**
-- Which row and cores a job gets, who fills a hole, when a turn begins, and when a core pays for a
-  switch. So each finishing time, and how the total splits, is only tested too, as is the rest
-  of independent scheduling. Both schedulers are compared with a model that steps one microsecond at a
-  time (src/model.tests). Its worlds have up to 90 jobs on up to 64 cores, or a few jobs with
-  hundreds of barriers each.
-- That no thread passes a barrier early, and that a gang never spins for an absent partner. Beside
-  the model, an audit replays both schedulers a barrier at a time (src/audit.tests), on jobs with
-  thousands of barriers and turns from milliseconds to hours.
-- That no thread spins for longer than its limit or sleeps before it, that a sleeper uses no core, and
-  that no core is idle while one of its threads is awake. The model has these rules, and the audit
-  checks them by itself, on jobs with up to hundreds of barriers.
-- All of how a job sleeps while it has its cores to itself (src/solo.stet), and that skipping its
-  repeats changes no figure. The model and the audit cover it, with other jobs arriving at any moment.
-  Another test bounds the steps that it takes, on jobs with up to a trillion barriers.
-- That spin limits change nothing under gang scheduling, and that a limit that's never reached changes
-  no time. That jobs without limits run no slower than before there were any was only measured.
-- That a range of work is spread evenly over the threads. It's proved only that each thread's work is
-  in the range, and that one has the top of it.
-- That a run is refused just if it would outlast the clock, and which runs are refused at once.
-- The shares, the mean turnaround and "Jobs done sooner".
-- Writing a rounded time as digits, which of a column's times go the other way, that the two useful
-  times print alike, and that `--decimals` changes nothing but the times. One test compares rounded
-  reports with exact ones, word by word.
-- That WORK and `spin=` are read exactly as written, or refused.
-- Reading the options and the jobs, and printing the matrix and the report. One test reads the printed
-  times back, and adds them up. Another finds each job's arrival and finish in the pictures.
+To check all of this, run `stet prove`, and then `stet test --scripts`.

@@ -3,6 +3,19 @@ import server/scenarios { run_command }
 import ../main { expect_report, with_tool }
 import ../worlds { season }
 
+const readme: Str = embed "../../README.md"
+
+test "the README shows what the command prints for the sample morning" with scenarios {
+  with_tool(() => {
+    report = run_command("", input: season).stdout
+    sleeping = run_command("--spin 100us", input: season).stdout.split_text("\n\n").list()
+    pictures = run_command("--matrix", input: season).stdout.split_text("\n\n").list()
+    for shown in [report, "{sleeping[3]}", "{pictures[1]}\n"] {
+      expect readme.contains("```text\n{shown}```\n")
+    }
+  })
+}
+
 test "the sample morning, with threads that sleep after 100us" with scenarios {
   expected = """
     6 jobs on 16 cores. A turn is 10ms, and a switch takes 100µs.
