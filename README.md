@@ -141,7 +141,7 @@ core's queue. NOTES.md has the finer rules of both schedulers.
 
 ## Three results that may surprise you
 **Threads never change cores, so two jobs can take turns on the same cores while others sit idle.**
-Here, b and d are done after 2 s, but a and c go on sharing eight of the 16 cores. They finish at 121 s
+Here, `b` and `d` are done after 2 s, but `a` and `c` go on sharing eight of the 16 cores. They finish at 121 s
 under both schedulers, though each needs only 60 s.
 
     printf 'a 8 0s 1 60s\nb 8 0s 1 1s\nc 8 0s 1 60s\nd 8 0s 1 1s\n' | tmp/main --matrix -d 1
@@ -154,7 +154,7 @@ that, count the arrivals from the first one.
 
 **With a spin limit below the switch, one short job can leave another sleeping at every barrier for the
 rest of its run.** A thread that wakes has to pay for a switch, and its partners give up and sleep before
-it catches up. By itself, a never sleeps, and finishes at 100 s. Once b has disturbed it, it sleeps
+it catches up. By itself, `a` never sleeps, and finishes at 100 s. Once `b` has disturbed it, it sleeps
 792,015 times under independent scheduling, and finishes at 109.9 s.
 
     printf 'a 16 0s 100000 1ms\nb 16 1s 1 1ms\n' | tmp/main --spin 50us
@@ -173,10 +173,10 @@ These are **proved** for every run that reaches its end:
   job runs before it arrives, and each runs for exactly as long as its slowest thread needs.
 - Every occupied row gets a turn in each rotation, whatever arrives, finishes or merges. A job loses one
   switch at most, and then keeps its cores for the rest of the turn, unless it finishes first.
-- A job is in just one row at every turn from its arrival to its finish. No row is empty, no two rows
-  could merge, and no waiting job would fit, on its own cores, in a turn's holes.
-- Under both schedulers, each turn and sleep that's recorded counts in full for its own job, and the
-  four kinds of core time add up exactly to the total.
+- A job is in just one row at every turn that begins between its arrival and its finish. No row is empty,
+  no two rows could merge, and no waiting job would fit, on its own cores, in a turn's holes.
+- Under both schedulers, each turn that's recorded counts in full, as switching or as its own job's time,
+  and each recorded sleep counts once. The four kinds of core time add up exactly to the total.
 - A rounded time is the nearest, except that spinning, switching or idle may be off by less than one in
   its last place where a column needs that to add up. A rounded column always does add up.
 - For a job that shares a core, a thread is due to sleep just when it has spun for its limit, and doesn't
